@@ -12,3 +12,7 @@
 4. Nothing is inserted inside my brackets, whatever the columns there.
 5. I'm told of unmatched brackets, of input that ends early and of lines between two levels, and of nothing when my input is sound.
 6. No input crashes the filter, or takes more than linear time.
+
+## Other rules
+- A block only has to be deeper than the block around it, and not than the continuation line that introduced it.
+- A block that starts in the middle of a line never counts as shallower than the block around it. That can come up after a token or a bracket that spans lines.

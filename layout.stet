@@ -1,0 +1,101 @@
+// The layout rule. It sees only positions and roles, and decides what goes between two tokens.
+
+import ./offside { Fault, Introduction, Position, Role }
+
+// What's inserted between two tokens, in this order. An empty block is an open and a close.
+pub data Gap { opens: Bool = false, closes: Size = 0, separates: Bool = false }
+
+pub type Layout {
+  top_level: Int = 0,      // The first token sets this column.
+  blocks: List<Int> = [],  // The column of each open block, outermost first.
+  previous: Position? = none,
+  introduced: Introduction = :nothing,  // What the previous token introduced.
+}
+
+pub fn Layout.new() -> Layout { Layout {} }
+
+// Moves past one token, and returns what goes before it.
+pub fn Layout.advance(edit self, position: Position, role: Role, edit faults: List<Fault>) -> Gap {
+  gap = @gap_before(position, edit faults)
+  @previous = position
+  @introduced = role.introduces
+  gap
+}
+
+// Returns what goes after the last token.
+pub fn Layout.finish(self, edit faults: List<Fault>) -> Gap {
+  previous = @previous else return Gap {}
+  end_line(previous, @introduced, @blocks.size, edit faults)
+}
+
+fn Layout.gap_before(edit self, position: Position, edit faults: List<Fault>) -> Gap {
+  previous = @previous else {
+    @top_level = position.column
+    return Gap {}
+  }
+
+  level = @level(@blocks.size)
+  if not starts_line(previous, position) or position.column > level {
+    if @introduced is :nothing { return Gap {} }
+
+    // What follows a token that spans lines can be in any column, but no block may be shallower
+    // than the one that it's in.
+    @blocks.push(max(position.column, level))
+    return Gap { opens: true }
+  }
+
+  closed = @close_blocks(position.column)
+  gap = end_line(previous, @introduced, closed, edit faults)
+  @check_level(position, edit faults)
+  Gap { ..gap, separates: true }
+}
+
+// The column of the open block at this depth, where 0 is the top level.
+fn Layout.level(self, depth: Size) -> Int {
+  require depth <= @blocks.size
+
+  if depth == 0 { @top_level } else { @blocks[depth - 1] }
+}
+
+// Closes the blocks that a line in this column has left, and returns how many there were. A line
+// stays in a block as long as it's deeper than the block around that one.
+fn Layout.close_blocks(edit self, column: Int) -> Size {
+  var depth = @blocks.size
+  while depth > 0 and column <= @level(depth - 1) { depth -= 1 }
+  closed = @blocks.size - depth
+  @blocks.truncate(depth)
+  closed
+}
+
+// Reports a line that's shallower than the block that it has ended up in.
+fn Layout.check_level(edit self, position: Position, edit faults: List<Fault>) {
+  if position.column >= @level(@blocks.size) { return }
+
+  if @blocks.is_empty() {
+    faults.push(Fault { problem: :left_of_top_level, position })
+    @top_level = position.column
+  } else {
+    // The block keeps its column, so that one slip doesn't change how the next lines are read.
+    faults.push(Fault { problem: :between_levels, position })
+  }
+}
+
+fn starts_line(previous: Position, position: Position) -> Bool {
+  position.line != (previous.last_line else previous.line)
+}
+
+// Ends a line that nothing deeper follows, along with `closed` blocks around it.
+fn end_line(
+  last: Position,
+  introduced: Introduction,
+  closed: Size,
+  edit faults: List<Fault>,
+) -> Gap {
+  match introduced {
+    :nothing => Gap { closes: closed }
+    :block => {
+      faults.push(Fault { problem: :missing_block, position: last })
+      Gap { opens: true, closes: closed + 1 }
+    }
+  }
+}
