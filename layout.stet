@@ -16,7 +16,7 @@ pub fn Layout.new() -> Layout { Layout {} }
 
 // Moves past one token, and returns what goes before it.
 pub fn Layout.advance(edit self, position: Position, role: Role, edit faults: List<Fault>) -> Gap {
-  gap = @gap_before(position, edit faults)
+  gap = @gap_before(position, role.continues_line, edit faults)
   @previous = position
   @introduced = role.introduces
   gap
@@ -28,7 +28,12 @@ pub fn Layout.finish(self, edit faults: List<Fault>) -> Gap {
   end_line(previous, @introduced, @blocks.size, edit faults)
 }
 
-fn Layout.gap_before(edit self, position: Position, edit faults: List<Fault>) -> Gap {
+fn Layout.gap_before(
+  edit self,
+  position: Position,
+  continues_line: Bool,
+  edit faults: List<Fault>,
+) -> Gap {
   previous = @previous else {
     @top_level = position.column
     return Gap {}
@@ -36,7 +41,7 @@ fn Layout.gap_before(edit self, position: Position, edit faults: List<Fault>) ->
 
   level = @level(@blocks.size)
   if not starts_line(previous, position) or position.column > level {
-    if @introduced is :nothing { return Gap {} }
+    if @introduced is :nothing | :continuation { return Gap {} }
 
     // What follows a token that spans lines can be in any column, but no block may be shallower
     // than the one that it's in.
@@ -45,9 +50,10 @@ fn Layout.gap_before(edit self, position: Position, edit faults: List<Fault>) ->
   }
 
   closed = @close_blocks(position.column)
-  gap = end_line(previous, @introduced, closed, edit faults)
+  is_carried_over = @introduced is :continuation and closed == 0
+  gap = if is_carried_over { Gap {} } else { end_line(previous, @introduced, closed, edit faults) }
   @check_level(position, edit faults)
-  Gap { ..gap, separates: true }
+  Gap { ..gap, separates: not is_carried_over and not continues_line }
 }
 
 // The column of the open block at this depth, where 0 is the top level.
@@ -92,7 +98,11 @@ fn end_line(
   edit faults: List<Fault>,
 ) -> Gap {
   match introduced {
-    :nothing => Gap { closes: closed }
+    :nothing | :optional_block => Gap { closes: closed }
+    :continuation => {
+      faults.push(Fault { problem: :missing_continuation, position: last })
+      Gap { closes: closed }
+    }
     :block => {
       faults.push(Fault { problem: :missing_block, position: last })
       Gap { opens: true, closes: closed + 1 }

@@ -17,13 +17,22 @@ pub data Position {
 }
 
 // What a token means to the layout. Most tokens mean nothing, which is `Role {}`.
-pub data Role { introduces: Introduction = :nothing }
+pub data Role {
+  // A line that starts with this token gets no separator, as with `else` or a leading `.`. It still
+  // closes the blocks that it's shallower than.
+  continues_line: Bool = false,
+  introduces: Introduction = :nothing,
+}
 
 // What a token says about the one after it.
 pub type Introduction =
   | nothing
   // A block has to follow. If none does, an empty one is inserted and a fault is reported.
   | block
+  // A block may follow, as the details of a note do. If none does, nothing is inserted for it.
+  | optional_block
+  // The line goes on, as after a trailing `+`, so a level line that follows gets no separator.
+  | continuation
 
 // One of the caller's tokens, or an inserted one.
 pub type Item<T: Owned> = token(T) | open | close | separator
@@ -41,6 +50,8 @@ pub type Problem =
   | left_of_top_level
   // The token introduces a block, but nothing deeper follows it.
   | missing_block
+  // The token introduces a continuation, but its block or the input ends there.
+  | missing_continuation
 
 Fault is Shown {
   fn text(self) -> Text {
@@ -48,6 +59,7 @@ Fault is Shown {
       :between_levels => "this line falls between two levels of indentation"
       :left_of_top_level => "this line starts to the left of the top level"
       :missing_block => "expected an indented block after this"
+      :missing_continuation => "expected the line to go on after this"
     }
 
     "line {@position.line}, column {@position.column}: {what}"

@@ -40,6 +40,10 @@ test "a missing block is reported, and an empty one stands in for it" {
   expect layout("do\n  do") == "do < do < > > ! missing_block 1:2"
 }
 
+test "an optional block leaves no trace if it's absent" {
+  expect layout("note\n  note\n  note\nnote") == "note < note ; note > ; note"
+}
+
 test "a line between two levels is reported, and joins the deeper one" {
   expect layout("do\n    a\n   b\n    c\nd") == "do < a ; b ; c > ; d ! between_levels 2:3"
   expect layout("do\n    do\n        a\n  b\n  c")

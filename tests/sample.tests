@@ -22,6 +22,10 @@ pub fn words(source: Str) -> List<Word> {
 pub fn role_of(word: Word) -> Role {
   match word.text {
     "do" => Role { introduces: :block }
+    "note" => Role { introduces: :optional_block }
+    "+" => Role { introduces: :continuation }
+    "." => Role { continues_line: true }
+    "else" => Role { continues_line: true, introduces: :block }
     else => Role {}
   }
 }
