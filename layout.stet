@@ -1,5 +1,6 @@
 // The layout rule. It sees only positions and roles, and decides what goes between two tokens.
 
+import ./brackets { Brackets }
 import ./offside { Fault, Introduction, Position, Role }
 
 // What's inserted between two tokens, in this order. An empty block is an open and a close.
@@ -8,25 +9,40 @@ pub data Gap { opens: Bool = false, closes: Size = 0, separates: Bool = false }
 pub type Layout {
   top_level: Int = 0,      // The first token sets this column.
   blocks: List<Int> = [],  // The column of each open block, outermost first.
+  brackets: Brackets = Brackets.new(),
   previous: Position? = none,
-  introduced: Introduction = :nothing,  // What the previous token introduced.
+  introduced: Introduction = :nothing,  // What the previous token introduced, outside brackets.
 }
 
 pub fn Layout.new() -> Layout { Layout {} }
 
 // Moves past one token, and returns what goes before it.
 pub fn Layout.advance(edit self, position: Position, role: Role, edit faults: List<Fault>) -> Gap {
-  gap = @gap_before(position, role.continues_line, edit faults)
+  gap = if @is_in_brackets() {
+    Gap {}
+  } else {
+    @gap_before(position, role.continues_line, edit faults)
+  }
+
+  match role.bracket {
+    some(:open(kind)) => @brackets.open(kind, position)
+    some(:close(kind)) => @brackets.close(kind, position, edit faults)
+    none => {}
+  }
+
   @previous = position
-  @introduced = role.introduces
+  @introduced = if @is_in_brackets() { :nothing } else { role.introduces }
   gap
 }
 
 // Returns what goes after the last token.
 pub fn Layout.finish(self, edit faults: List<Fault>) -> Gap {
+  @brackets.finish(edit faults)
   previous = @previous else return Gap {}
   end_line(previous, @introduced, @blocks.size, edit faults)
 }
+
+fn Layout.is_in_brackets(self) -> Bool { @brackets.depth() > 0 }
 
 fn Layout.gap_before(
   edit self,
@@ -43,8 +59,8 @@ fn Layout.gap_before(
   if not starts_line(previous, position) or position.column > level {
     if @introduced is :nothing | :continuation { return Gap {} }
 
-    // What follows a token that spans lines can be in any column, but no block may be shallower
-    // than the one that it's in.
+    // What follows a token or a bracket that spans lines can be in any column, but no block may be
+    // shallower than the one that it's in.
     @blocks.push(max(position.column, level))
     return Gap { opens: true }
   }

@@ -22,7 +22,14 @@ pub data Role {
   // closes the blocks that it's shallower than.
   continues_line: Bool = false,
   introduces: Introduction = :nothing,
+  // Inside brackets nothing is inserted, so columns and the two fields above are ignored.
+  bracket: Bracket? = none,
 }
+
+pub type Bracket = open(BracketKind) | close(BracketKind)
+
+// Any byte that's the same for an opener and its closer, such as '(' for both ( and ).
+pub type BracketKind = u8
 
 // What a token says about the one after it.
 pub type Introduction =
@@ -52,6 +59,12 @@ pub type Problem =
   | missing_block
   // The token introduces a continuation, but its block or the input ends there.
   | missing_continuation
+  // The opener is still open when the input ends, or when a bracket around it closes.
+  | unclosed_bracket
+  // The closer is outside all brackets. It's read as an ordinary token.
+  | unopened_bracket
+  // No opener of the closer's kind is open. It closes the innermost one, which is at this position.
+  | mismatched_bracket(Position)
 
 Fault is Shown {
   fn text(self) -> Text {
@@ -60,11 +73,16 @@ Fault is Shown {
       :left_of_top_level => "this line starts to the left of the top level"
       :missing_block => "expected an indented block after this"
       :missing_continuation => "expected the line to go on after this"
+      :unclosed_bracket => "this bracket is never closed"
+      :unopened_bracket => "this bracket was never opened"
+      :mismatched_bracket(opener) => "this bracket doesn't match the one at {place(opener)}"
     }
 
-    "line {@position.line}, column {@position.column}: {what}"
+    "{place(@position)}: {what}"
   }
 }
+
+fn place(position: Position) -> Text { "line {position.line}, column {position.column}" }
 
 // Returns the tokens with opens, closes and separators among them. The items are balanced even if
 // there are faults. Each function is called once for each token, in order.

@@ -26,6 +26,11 @@ pub fn role_of(word: Word) -> Role {
     "+" => Role { introduces: :continuation }
     "." => Role { continues_line: true }
     "else" => Role { continues_line: true, introduces: :block }
+    "(" => Role { bracket: :open('(') }
+    ")" => Role { bracket: :close('(') }
+    "[" => Role { bracket: :open('[') }
+    "]" => Role { bracket: :close('[') }
+    "):" => Role { bracket: :close('('), introduces: :block }
     else => Role {}
   }
 }
@@ -38,13 +43,18 @@ pub fn filtered(take tokens: List<Word>) -> Output<Word> {
 pub fn describe(output: Output<Word>) -> Text {
   var text = output.items.map(spelling).join(" ")
   for fault in output.faults {
-    text.add(" ! {fault.problem} {fault.position.line}:{fault.position.column}")
+    text.add(match fault.problem {
+      :mismatched_bracket(opener) => " ! {place(opener)} closed by {place(fault.position)}"
+      else => " ! {fault.problem} {place(fault.position)}"
+    })
   }
 
   text
 }
 
 pub fn layout(source: Str) -> Text { describe(filtered(words(source))) }
+
+fn place(position: Position) -> Text { "{position.line}:{position.column}" }
 
 fn spelling(item: Item<Word>) -> Text {
   match item {
