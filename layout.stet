@@ -16,6 +16,8 @@ pub type Layout {
 
 pub fn Layout.new() -> Layout { Layout {} }
 
+pub fn Layout.depth(self) -> Size { @blocks.size }
+
 // Moves past one token, and returns what goes before it.
 pub fn Layout.advance(edit self, position: Position, role: Role, edit faults: List<Fault>) -> Gap {
   gap = if @is_in_brackets() {

@@ -42,9 +42,9 @@ pub type Introduction =
   | continuation
 
 // One of the caller's tokens, or an inserted one.
-pub type Item<T: Owned> = token(T) | open | close | separator
+pub type Item<T> = token(T) | open | close | separator
 
-pub data Output<T: Owned> { items: List<Item<T>> = [], faults: List<Fault> = [] }
+pub data Output<T> { items: List<Item<T>> = [], faults: List<Fault> = [] }
 
 // Something that's wrong with the input, and the position of the token that's to blame.
 pub data Fault { problem: Problem, position: Position }
@@ -86,22 +86,51 @@ fn place(position: Position) -> Text { "line {position.line}, column {position.c
 
 // Returns the tokens with opens, closes and separators among them. The items are balanced even if
 // there are faults. Each function is called once for each token, in order.
-pub fn insert_blocks<T: Owned>(
+pub fn insert_blocks<T>(
   take tokens: List<T>,
   position_of: fn(T) -> Position,
   role_of: fn(T) -> Role,
 ) -> Output<T> {
-  var layout = Layout.new(), output = Output<T> {}
+  var filter = Filter.new(), output = Output<T> {}
   for token in take tokens {
-    fill(layout.advance(position_of(token), role_of(token), edit output.faults), edit output.items)
-    output.items.push(:token(token))
+    position = position_of(token)
+    role = role_of(token)
+    filter.push(token, position, role, edit output)
   }
 
-  fill(layout.finish(edit output.faults), edit output.items)
+  filter.finish(edit output)
   output
 }
 
-fn fill<T: Owned>(gap: Gap, edit items: List<Item<T>>) {
+// Does the same a token at a time, for a stream that isn't all at hand. It holds no token back, and
+// never reads the output, so the caller may empty that between calls.
+pub type Filter { layout: Layout }
+
+pub fn Filter.new() -> Filter { Filter { layout: Layout.new() } }
+
+// How many blocks are open.
+pub fn Filter.depth(self) -> Size { @layout.depth() }
+
+// Adds whatever goes before this token to the output, and then the token.
+pub fn Filter.push<T>(
+  edit self,
+  take token: T,
+  position: Position,
+  role: Role,
+  edit output: Output<T>,
+) {
+  gap = @layout.advance(position, role, edit output.faults)
+  fill(gap, edit output.items)
+  output.items.push(:token(token))
+}
+
+// Ends the stream. It closes the open blocks, and reports whatever was left unfinished.
+pub fn Filter.finish<T>(take self, edit output: Output<T>) {
+  gap = @layout.finish(edit output.faults)
+  fill(gap, edit output.items)
+}
+
+fn fill<T>(gap: Gap, edit items: List<Item<T>>) {
   if gap.opens { items.push(:open) }
   for _ in 0..gap.closes { items.push(:close) }
   if gap.separates { items.push(:separator) }
