@@ -1,0 +1,165 @@
+// Compares the package with a slow model on any stream at all. The model shares no code with it,
+// and works in two passes: first the brackets, and then the columns of what's outside them.
+import offside { Bracket, Fault, Introduction, Item, Output, Position, Role }
+
+data Token { position: Position, role: Role }
+
+// For each token, and for the end of the input, says whether a bracket is open just before it.
+fn bracketed(tokens: [Token], edit faults: List<Fault>) -> List<Bool> {
+  var is_inside = List<Bool>(), openers = List<Token>()
+  for token in tokens {
+    is_inside.push(not openers.is_empty())
+    if token.role.bracket is some(:open(_)) { openers.push(token) }
+    some(:close(kind)) = token.role.bracket else continue
+    if openers.find_last_where(opener => opener.role.bracket == Bracket.open(kind)) is some(at) {
+      report_unclosed(openers[at + 1..], edit faults)
+      openers.truncate(at)
+    } else if openers.pop() is some(opener) {
+      faults.push(Fault { problem: :mismatched_bracket(opener.position), position: token.position })
+    } else {
+      faults.push(Fault { problem: :unopened_bracket, position: token.position })
+    }
+  }
+
+  report_unclosed(openers, edit faults)
+  is_inside + [not openers.is_empty()]
+}
+
+fn report_unclosed(openers: [Token], edit faults: List<Fault>) {
+  for opener in reverse openers {
+    faults.push(Fault { problem: :unclosed_bracket, position: opener.position })
+  }
+}
+
+// Nothing deeper follows this token.
+fn leave(last: Token, is_leaving_block: Bool, edit output: Output<Token>) {
+  if last.role.introduces is :block {
+    output.items.append([:open, :close])
+    output.faults.push(Fault { problem: :missing_block, position: last.position })
+  }
+
+  if last.role.introduces is :continuation and is_leaving_block {
+    output.faults.push(Fault { problem: :missing_continuation, position: last.position })
+  }
+}
+
+fn model(tokens: [Token]) -> Output<Token> {
+  var output = Output<Token> {}
+  first = tokens.first() else return output
+  is_inside = bracketed(tokens, edit output.faults)
+  var levels: List<Int> = [first.position.column]
+  for at, token in tokens {
+    if at > 0 and not is_inside[at] { between(tokens[at - 1], token, edit levels, edit output) }
+    output.items.push(:token(token))
+  }
+
+  if not is_inside[tokens.size] { leave(tokens[tokens.size - 1], true, edit output) }
+  for _ in 1..levels.size { output.items.push(:close) }
+  output
+}
+
+fn between(last: Token, next: Token, edit levels: List<Int>, edit output: Output<Token>) {
+  column = next.position.column
+  is_same_line = next.position.line == (last.position.last_line else last.position.line)
+  if is_same_line or levels.all(level => level < column) {
+    if last.role.introduces is :block | :optional_block {
+      output.items.push(:open)
+      levels.push((levels + [column]).max() else panic("it isn't empty"))
+    }
+
+    return
+  }
+
+  // The line belongs to the outermost level that it isn't deeper than.
+  kept = levels.count(level => level < column) + 1
+  is_leaving_block = kept < levels.size
+  leave(last, is_leaving_block, edit output)
+  for _ in kept..levels.size { output.items.push(:close) }
+  if column < levels[0] {
+    output.faults.push(Fault { problem: :left_of_top_level, position: next.position })
+    levels[0] = column
+  } else if not levels.has(column) {
+    output.faults.push(Fault { problem: :between_levels, position: next.position })
+  }
+
+  levels.truncate(kept)
+  is_carried_over = last.role.introduces is :continuation and not is_leaving_block
+  if not next.role.continues_line and not is_carried_over { output.items.push(:separator) }
+}
+
+fn expect_agreement(tokens: [Token]) {
+  actual = offside.insert_blocks(copy tokens, token => token.position, token => token.role)
+  expected = model(tokens)
+  expect actual.items == expected.items
+
+  // The model's two passes find the faults in another order.
+  expect actual.faults.sorted_by(fault => "{fault}")
+    == expected.faults.sorted_by(fault => "{fault}")
+}
+
+test "it agrees with the model on arbitrary tokens" (tokens: List<Token>) {
+  expect_agreement(tokens)
+}
+
+// Few lines, columns and kinds, so that they often coincide. Brackets are rarer than other tokens,
+// since an unclosed one hides all that follows.
+type Few = Int where 0 <= it < 3
+type Column = Int where 0 <= it < 6
+
+type Step =
+  | word(Place, Bool, Introduction)
+  | block(Column)
+  | line(Column)
+  | bracket(Place, Bool, Few, Introduction)
+
+data Place { lines_down: Few, column: Column, spans_lines: Bool }
+
+fn crowded(steps: [Step]) -> List<Token> {
+  var tokens = List<Token>(), line = 0
+  for step in steps {
+    (place, role) = match step {
+      :word(at, continues_line, introduces) => (at, Role { continues_line, introduces })
+      :block(column) =>
+        (Place { lines_down: 1, column, spans_lines: false }, Role { introduces: :block })
+      :line(column) => (Place { lines_down: 1, column, spans_lines: false }, Role {})
+      :bracket(at, opens, kind, introduces) => {
+        bracket: Bracket = if opens { :open(u8(kind)) } else { :close(u8(kind)) }
+        (at, Role { bracket, introduces })
+      }
+    }
+
+    line += place.lines_down
+    last_line: Int? = if place.spans_lines { line + 1 } else { none }
+    tokens.push(Token { position: Position { line, column: place.column, last_line }, role })
+    line = last_line else line
+  }
+
+  tokens
+}
+
+test "it agrees with the model on crowded tokens" (steps: List<Step>) {
+  expect_agreement(crowded(steps))
+}
+
+// Calls visit with every list of this length that can be made from the choices.
+fn each_stream(choices: [Step], length: Size, visit: fn([Step])) {
+  for number in 0..choices.size.pow(length) {
+    visit(List.filled_by(length, at => choices[number / choices.size.pow(at) % choices.size]))
+  }
+}
+
+test "it agrees with the model on every five lines in four columns" {
+  var choices = List<Step>()
+  for column in 0..4 { choices.append([:block(column), :line(column)]) }
+  each_stream(choices, 5, steps => expect_agreement(crowded(steps)))
+}
+
+test "it agrees with the model on every five brackets of three kinds" {
+  place = Place { lines_down: 1, column: 0, spans_lines: false }
+  var choices = List<Step>()
+  for kind in 0..3 {
+    for opens in [true, false] { choices.push(:bracket(place, opens, kind, :nothing)) }
+  }
+
+  each_stream(choices, 5, steps => expect_agreement(crowded(steps)))
+}

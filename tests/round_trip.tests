@@ -1,0 +1,66 @@
+// Writes out a program whose structure is known, with uneven indentation, and expects the filter to
+// find that structure and no fault. Unlike the model, this doesn't restate the layout rule.
+import ./sample { layout }
+
+type Shift = Int where 1 <= it <= 4
+
+type Statement =
+  | simple
+  | wrapped(Shift)
+  | chained
+  | carried
+  | call(List<Shift>)
+  | block(Shift, Body)
+  | inline_block(Body)
+  | branches(Shift, Body, Shift, Body)
+
+data Body { first: Statement, rest: List<Statement> }
+
+// The text of a program, which starts in mid-line, and the items that it should give.
+data Written { source: Text, items: Text }
+
+fn new_line(column: Int) -> Text { "\n" + " ".repeat(column) }
+
+fn write_body(body: Body, column: Int) -> Written {
+  var written = write(body.first, column)
+  for statement in body.rest {
+    next = write(statement, column)
+    written.source.add(new_line(column) + next.source)
+    written.items.add(" ; {next.items}")
+  }
+
+  written
+}
+
+fn write_block(word: Str, body: Body, column: Int) -> Written {
+  inner = write_body(body, column)
+  Written { source: "{word}{new_line(column)}{inner.source}", items: "{word} < {inner.items} >" }
+}
+
+fn write(statement: Statement, column: Int) -> Written {
+  match statement {
+    :simple => Written { source: "a b", items: "a b" }
+    :wrapped(shift) => Written { source: "a{new_line(column + shift)}b", items: "a b" }
+    :chained => Written { source: "a{new_line(column)}. b", items: "a . b" }
+    :carried => Written { source: "a +{new_line(column)}b", items: "a + b" }
+    :call(columns) => Written {
+      source: "a ({columns.map(at => new_line(at) + "[ do ]").join("")}\n) b",
+      items: "a ({" [ do ]".repeat(columns.size)} ) b",
+    }
+    :block(shift, body) => write_block("do", body, column + shift)
+    :inline_block(body) => {
+      inner = write_body(body, column + 3)
+      Written { source: "do {inner.source}", items: "do < {inner.items} >" }
+    }
+    :branches(yes_shift, yes_body, no_shift, no_body) => {
+      yes = write_block("do", yes_body, column + yes_shift)
+      no = write_block("else", no_body, column + no_shift)
+      Written { source: yes.source + new_line(column) + no.source, items: "{yes.items} {no.items}" }
+    }
+  }
+}
+
+test "a sound program gives its own structure, and no faults" (program: Body, margin: Shift) {
+  written = write_body(program, margin)
+  expect layout(new_line(margin) + written.source) == written.items
+}
