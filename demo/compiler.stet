@@ -1,0 +1,71 @@
+// The front of a compiler: a small lexer, and then the filter. It prints what a parser would get.
+import offside { Position, Role }
+
+data Token { text: Str, line: Int, column: Int }
+
+const program = """
+  for order in orders:
+    total = price(order) +
+    tax(order, [
+  state, city])
+    if total > limit:
+      hold(order)
+    else:
+      ship(order)
+  report(orders)
+  """
+
+const word_bytes = ascii_set_where(byte => byte.is_letter() or byte.is_digit())
+
+// A token is a word, or any other single character. The source has to be ASCII.
+fn lex(source: Str) -> List<Token> {
+  require source.is_ascii()
+
+  var tokens = List<Token>()
+  for index, line in source.lines() {
+    var start = line.skip(0, " ")
+    while start < line.size {
+      end = max(line.skip(start, word_bytes), start + 1)
+      tokens.push(Token { text: line[start..end], line: index + 1, column: start + 1 })
+      start = line.skip(end, " ")
+    }
+  }
+
+  tokens
+}
+
+fn position_of(token: Token) -> Position { Position { line: token.line, column: token.column } }
+
+fn role_of(token: Token) -> Role {
+  match token.text {
+    ":" => Role { introduces: :block }
+    "+" => Role { introduces: :continuation }
+    "else" => Role { continues_line: true }
+    "(" => Role { bracket: :open('(') }
+    ")" => Role { bracket: :close('(') }
+    "[" => Role { bracket: :open('[') }
+    "]" => Role { bracket: :close('[') }
+    else => Role {}
+  }
+}
+
+// Writes the source on one line, with braces and semicolons, and then a line for each fault.
+fn with_braces(source: Str) -> Text {
+  output = offside.insert_blocks(lex(source), position_of, role_of)
+  var report = output.items
+    .map(item => match item {
+      :token(token) => token.text
+      :open => "\{"
+      :close => "}"
+      :separator => ";"
+    })
+    .join(" ")
+
+  for fault in output.faults { report.add("\nerror: {fault}") }
+  report
+}
+
+fn main() {
+  Console.print(with_braces(program))
+  Console.print(with_braces("if ready:\n  send(a, b"))
+}
