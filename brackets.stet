@@ -10,6 +10,9 @@ pub type Brackets {
   // deep nest that's followed by closers of another kind.
   counts: [Size; 256] = [0; 256],
 }
+  claim every kind in 0..256 {
+    @counts[kind] == @openers.count(opener => opener.kind == kind)
+  }
 
 pub fn Brackets.new() -> Brackets { Brackets {} }
 

@@ -4,7 +4,9 @@ import ./brackets { Brackets }
 import ./offside { Fault, Introduction, Position, Role }
 
 // What's inserted between two tokens, in this order. An empty block is an open and a close.
-pub data Gap { opens: Bool = false, closes: Size = 0, separates: Bool = false }
+pub data Gap { opens: Bool = false, closes: Int = 0, separates: Bool = false } where closes >= 0
+
+pub spec fn Gap.net_opens(self) -> Int { Int(@opens) - @closes }
 
 pub type Layout {
   top_level: Int = 0,      // The first token sets this column.
@@ -13,6 +15,7 @@ pub type Layout {
   previous: Position? = none,
   introduced: Introduction = :nothing,  // What the previous token introduced, outside brackets.
 }
+  claim if @previous is none { @blocks.is_empty() }
 
 pub fn Layout.new() -> Layout { Layout {} }
 
@@ -20,6 +23,8 @@ pub fn Layout.depth(self) -> Size { @blocks.size }
 
 // Moves past one token, and returns what goes before it.
 pub fn Layout.advance(edit self, position: Position, role: Role, edit faults: List<Fault>) -> Gap {
+  claim @depth() == (old self).depth() + result.net_opens()
+
   gap = if @is_in_brackets() {
     Gap {}
   } else {
@@ -39,6 +44,8 @@ pub fn Layout.advance(edit self, position: Position, role: Role, edit faults: Li
 
 // Returns what goes after the last token.
 pub fn Layout.finish(self, edit faults: List<Fault>) -> Gap {
+  claim @depth() + result.net_opens() == 0
+
   @brackets.finish(edit faults)
   previous = @previous else return Gap {}
   end_line(previous, @introduced, @blocks.size, edit faults)

@@ -91,8 +91,14 @@ pub fn insert_blocks<T>(
   position_of: fn(T) -> Position,
   role_of: fn(T) -> Role,
 ) -> Output<T> {
+  claim identical(original_tokens(result.items), old tokens)
+  claim is_nested(result.items, 0, 0)
+
   var filter = Filter.new(), output = Output<T> {}
-  for token in take tokens {
+  for at, token in take tokens {
+    invariant identical(original_tokens(output.items), (old tokens)[..at])
+    invariant is_nested(output.items, 0, filter.depth())
+
     position = position_of(token)
     role = role_of(token)
     filter.push(token, position, role, edit output)
@@ -106,7 +112,11 @@ pub fn insert_blocks<T>(
 // never reads the output, so the caller may empty that between calls.
 pub type Filter { layout: Layout }
 
-pub fn Filter.new() -> Filter { Filter { layout: Layout.new() } }
+pub fn Filter.new() -> Filter {
+  claim result.depth() == 0
+
+  Filter { layout: Layout.new() }
+}
 
 // How many blocks are open.
 pub fn Filter.depth(self) -> Size { @layout.depth() }
@@ -119,6 +129,13 @@ pub fn Filter.push<T>(
   role: Role,
   edit output: Output<T>,
 ) {
+  claim identical(original_tokens(output.items), original_tokens(old output.items) + [old token])
+  claim every start: Int {
+    if is_nested(old output.items, start, (old self).depth()) {
+      is_nested(output.items, start, @depth())
+    }
+  }
+
   gap = @layout.advance(position, role, edit output.faults)
   fill(gap, edit output.items)
   output.items.push(:token(token))
@@ -126,12 +143,53 @@ pub fn Filter.push<T>(
 
 // Ends the stream. It closes the open blocks, and reports whatever was left unfinished.
 pub fn Filter.finish<T>(take self, edit output: Output<T>) {
+  claim identical(original_tokens(output.items), original_tokens(old output.items))
+  claim every start: Int {
+    if is_nested(old output.items, start, (old self).depth()) { is_nested(output.items, start, 0) }
+  }
+
   gap = @layout.finish(edit output.faults)
   fill(gap, edit output.items)
 }
 
 fn fill<T>(gap: Gap, edit items: List<Item<T>>) {
+  claim identical(original_tokens(items), original_tokens(old items))
+  claim net_opens(items) == net_opens(old items) + gap.net_opens()
+  claim lowest_depth(items) == min(lowest_depth(old items), net_opens(items))
+
   if gap.opens { items.push(:open) }
-  for _ in 0..gap.closes { items.push(:close) }
+  for closed in 0..gap.closes {
+    invariant identical(original_tokens(items), original_tokens(old items))
+    invariant net_opens(items) == net_opens(old items) + Int(gap.opens) - closed
+    invariant lowest_depth(items) == min(lowest_depth(old items), net_opens(items))
+
+    items.push(:close)
+  }
+
   if gap.separates { items.push(:separator) }
+}
+
+// The claims above are written in terms of these definitions, which are never compiled.
+
+// What's left when the inserted items are removed.
+pub spec fn original_tokens<T>(items: [Item<T>]) -> [T] {
+  last = items.last() else return []
+  before = original_tokens(items[..items.size - 1])
+  if last is :token(token) { before + [token] } else { before }
+}
+
+// Whether the items lead from `start` open blocks to `end`, and never close one that isn't open.
+pub spec fn is_nested<T>(items: [Item<T>], start: Int, end: Int) -> Bool {
+  start + net_opens(items) == end and start + lowest_depth(items) >= 0
+}
+
+spec fn net_opens<T>(items: [Item<T>]) -> Int {
+  items.count(item => item is :open) - items.count(item => item is :close)
+}
+
+// The least that net_opens is for any prefix of the items.
+spec fn lowest_depth<T>(items: [Item<T>]) -> Int {
+  claim result <= net_opens(items)
+
+  if items.is_empty() { 0 } else { min(lowest_depth(items[..items.size - 1]), net_opens(items)) }
 }
