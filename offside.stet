@@ -3,6 +3,7 @@
 
 pub module
 
+import cost
 import ./layout { Gap, Layout }
 
 must only panic explicitly
@@ -93,11 +94,13 @@ pub fn insert_blocks<T>(
 ) -> Output<T> {
   claim identical(original_tokens(result.items), old tokens)
   claim is_nested(result.items, 0, 0)
+  claim cost.steps() <= 20 * (old tokens).size + 400
 
   var filter = Filter.new(), output = Output<T> {}
   for at, token in take tokens {
     invariant identical(original_tokens(output.items), (old tokens)[..at])
     invariant is_nested(output.items, 0, filter.depth())
+    invariant cost.steps() + 2 * filter.layout.open_count() <= 12 * at + (old tokens).size + 300
 
     position = position_of(token)
     role = role_of(token)
@@ -136,6 +139,8 @@ pub fn Filter.push<T>(
     }
   }
 
+  claim cost.steps() + 2 * @layout.open_count() <= 2 * (old @layout).open_count() + 8
+
   gap = @layout.advance(position, role, edit output.faults)
   fill(gap, edit output.items)
   output.items.push(:token(token))
@@ -148,6 +153,8 @@ pub fn Filter.finish<T>(take self, edit output: Output<T>) {
     if is_nested(old output.items, start, (old self).depth()) { is_nested(output.items, start, 0) }
   }
 
+  claim cost.steps() <= (old @layout).open_count() + 1
+
   gap = @layout.finish(edit output.faults)
   fill(gap, edit output.items)
 }
@@ -156,6 +163,8 @@ fn fill<T>(gap: Gap, edit items: List<Item<T>>) {
   claim identical(original_tokens(items), original_tokens(old items))
   claim net_opens(items) == net_opens(old items) + gap.net_opens()
   claim lowest_depth(items) == min(lowest_depth(old items), net_opens(items))
+
+  claim cost.steps() <= gap.closes
 
   if gap.opens { items.push(:open) }
   for closed in 0..gap.closes {
