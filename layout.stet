@@ -17,6 +17,10 @@ pub type Layout {
   introduced: Introduction = :nothing,  // What the previous token introduced, outside brackets.
 }
   claim if @previous is none { @blocks.is_empty() }
+  // No block is shallower than one that it's in.
+  claim every inner, column in @blocks {
+    @top_level <= column and every outer in 0..inner { @blocks[outer] <= column }
+  }
 
 pub fn Layout.new() -> Layout { Layout {} }
 
@@ -30,6 +34,42 @@ pub spec fn Layout.open_count(self) -> Int { @blocks.size + @brackets.depth() }
 pub fn Layout.advance(edit self, position: Position, role: Role, edit faults: List<Fault>) -> Gap {
   claim @depth() == (old self).depth() + result.net_opens()
   claim cost.steps() + result.closes + 2 * @open_count() <= 2 * (old self).open_count() + 8
+
+  spec before = old self
+  spec levels = [before.top_level] + before.blocks
+  spec is_laid_out = before.previous is not none and before.brackets.depth() == 0
+  spec is_same_line = before.previous is some(last) and match last.last_line {
+    some(line) => line == position.line
+    none => last.line == position.line
+  }
+
+  spec is_deeper = every level in levels { level < position.column }
+
+  // Nothing goes before the first token, or inside brackets.
+  claim if not is_laid_out { result == Gap {} }
+
+  // In mid-line or on a deeper line, all that can happen is that an introduced block opens.
+  claim if is_laid_out and (is_same_line or is_deeper) {
+    result == Gap { opens: before.introduced is :block | :optional_block }
+  }
+
+  // Any other line leaves each block that's inside a level that the line isn't deeper than. It gets
+  // a separator unless it's a continuation.
+  claim if is_laid_out and not is_same_line and not is_deeper {
+    every at in 0..before.depth() { (at < @depth()) == (levels[at] < position.column) }
+  }
+
+  claim if is_laid_out and not is_same_line and not is_deeper {
+    result.separates
+      == not (role.continues_line or (before.introduced is :continuation and result.closes == 0))
+  }
+
+  // A line whose place had to be guessed never goes unreported.
+  claim if is_laid_out and not is_same_line and not is_deeper and not levels.has(position.column) {
+    any fault in faults {
+      fault.position == position and fault.problem is :between_levels | :left_of_top_level
+    }
+  }
 
   gap = if @is_in_brackets() {
     Gap {}
@@ -57,7 +97,7 @@ pub fn Layout.finish(self, edit faults: List<Fault>) -> Gap {
   end_line(previous, @introduced, @blocks.size, edit faults)
 }
 
-fn Layout.is_in_brackets(self) -> Bool { @brackets.depth() > 0 }
+pub fn Layout.is_in_brackets(self) -> Bool { @brackets.depth() > 0 }
 
 fn Layout.gap_before(
   edit self,

@@ -139,6 +139,7 @@ pub fn Filter.push<T>(
     }
   }
 
+  claim if (old @layout).is_in_brackets() { output.items.size == old output.items.size + 1 }
   claim cost.steps() + 2 * @layout.open_count() <= 2 * (old @layout).open_count() + 8
 
   gap = @layout.advance(position, role, edit output.faults)
@@ -164,6 +165,7 @@ fn fill<T>(gap: Gap, edit items: List<Item<T>>) {
   claim net_opens(items) == net_opens(old items) + gap.net_opens()
   claim lowest_depth(items) == min(lowest_depth(old items), net_opens(items))
 
+  claim items.size == old items.size + Int(gap.opens) + gap.closes + Int(gap.separates)
   claim cost.steps() <= gap.closes
 
   if gap.opens { items.push(:open) }
