@@ -43,7 +43,6 @@ pub fn Brackets.close(edit self, kind: BracketKind, position: Position, edit fau
 
   while @pop() is some(opener) and opener.kind != kind {
     invariant cost.steps() <= (old self).depth() - @depth()
-    invariant @depth() <= (old self).depth()
 
     faults.push(opener.unclosed())
   }

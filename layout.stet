@@ -140,11 +140,7 @@ fn Layout.close_blocks(edit self, column: Int) -> Size {
   claim cost.steps() <= result + 1
 
   var depth = @blocks.size
-  while depth > 0 and column <= @level(depth - 1) {
-    invariant cost.steps() <= @blocks.size - depth
-
-    depth -= 1
-  }
+  while depth > 0 and column <= @level(depth - 1) { depth -= 1 }
 
   closed = @blocks.size - depth
   @blocks.truncate(depth)

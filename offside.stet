@@ -98,8 +98,11 @@ pub fn insert_blocks<T>(
 
   var filter = Filter.new(), output = Output<T> {}
   for at, token in take tokens {
+    // The output so far is right, apart from the blocks that are still open.
     invariant identical(original_tokens(output.items), (old tokens)[..at])
     invariant is_nested(output.items, 0, filter.depth())
+
+    // Each token has paid in advance for closing what it opened.
     invariant cost.steps() + 2 * filter.layout.open_count() <= 12 * at + (old tokens).size + 300
 
     position = position_of(token)
@@ -170,9 +173,7 @@ fn fill<T>(gap: Gap, edit items: List<Item<T>>) {
 
   if gap.opens { items.push(:open) }
   for closed in 0..gap.closes {
-    invariant identical(original_tokens(items), original_tokens(old items))
     invariant net_opens(items) == net_opens(old items) + Int(gap.opens) - closed
-    invariant lowest_depth(items) == min(lowest_depth(old items), net_opens(items))
 
     items.push(:close)
   }
