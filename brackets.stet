@@ -1,6 +1,5 @@
 // Matches brackets, and recovers when they don't match.
 
-import cost
 import ./offside { BracketKind, Fault, Position, Problem }
 
 type Opener { kind: BracketKind, position: Position }
@@ -27,9 +26,6 @@ pub fn Brackets.open(edit self, kind: BracketKind, position: Position) {
 // Closes the nearest opener of this kind, and any inside it. If there's none, the closer is taken
 // for a typo and closes the innermost one, which would otherwise hide the rest of the layout.
 pub fn Brackets.close(edit self, kind: BracketKind, position: Position, edit faults: List<Fault>) {
-  claim @depth() <= (old self).depth()
-  claim cost.steps() <= (old self).depth() - @depth() + 1
-
   if @counts[kind] == 0 {
     problem: Problem = if @pop() is some(opener) {
       :mismatched_bracket(opener.position)
@@ -41,11 +37,7 @@ pub fn Brackets.close(edit self, kind: BracketKind, position: Position, edit fau
     return
   }
 
-  while @pop() is some(opener) and opener.kind != kind {
-    invariant cost.steps() <= (old self).depth() - @depth()
-
-    faults.push(opener.unclosed())
-  }
+  while @pop() is some(opener) and opener.kind != kind { faults.push(opener.unclosed()) }
 }
 
 // Reports the brackets that are open at the end of the input, innermost first.

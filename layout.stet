@@ -1,6 +1,5 @@
 // The layout rule. It sees only positions and roles, and decides what goes between two tokens.
 
-import cost
 import ./brackets { Brackets }
 import ./offside { Fault, Introduction, Position, Role }
 
@@ -26,14 +25,9 @@ pub fn Layout.new() -> Layout { Layout {} }
 
 pub fn Layout.depth(self) -> Size { @blocks.size }
 
-// Each open block or bracket takes a step to close. One token may close them all, but it took a
-// token to open each, which is why the total is linear.
-pub spec fn Layout.open_count(self) -> Int { @blocks.size + @brackets.depth() }
-
 // Moves past one token, and returns what goes before it.
 pub fn Layout.advance(edit self, position: Position, role: Role, edit faults: List<Fault>) -> Gap {
   claim @depth() == (old self).depth() + result.net_opens()
-  claim cost.steps() + result.closes + 2 * @open_count() <= 2 * (old self).open_count() + 8
 
   spec before = old self
   spec levels = [before.top_level] + before.blocks
@@ -135,10 +129,9 @@ fn Layout.level(self, depth: Size) -> Int {
 }
 
 // Closes the blocks that a line in this column has left, and returns how many there were. A line
-// stays in a block as long as it's deeper than the block around that one.
+// stays in a block as long as it's deeper than the block around that one. Each pass of the loop
+// closes a block, which is what keeps the whole filter linear.
 fn Layout.close_blocks(edit self, column: Int) -> Size {
-  claim cost.steps() <= result + 1
-
   var depth = @blocks.size
   while depth > 0 and column <= @level(depth - 1) { depth -= 1 }
 

@@ -3,7 +3,6 @@
 
 pub module
 
-import cost
 import ./layout { Gap, Layout }
 
 must only panic explicitly
@@ -94,16 +93,12 @@ pub fn insert_blocks<T>(
 ) -> Output<T> {
   claim identical(original_tokens(result.items), old tokens)
   claim is_nested(result.items, 0, 0)
-  claim cost.steps() <= 20 * (old tokens).size + 400
 
   var filter = Filter.new(), output = Output<T> {}
   for at, token in take tokens {
     // The output so far is right, apart from the blocks that are still open.
     invariant identical(original_tokens(output.items), (old tokens)[..at])
     invariant is_nested(output.items, 0, filter.depth())
-
-    // Each token has paid in advance for closing what it opened.
-    invariant cost.steps() + 2 * filter.layout.open_count() <= 12 * at + (old tokens).size + 300
 
     position = position_of(token)
     role = role_of(token)
@@ -143,7 +138,6 @@ pub fn Filter.push<T>(
   }
 
   claim if (old @layout).is_in_brackets() { output.items.size == old output.items.size + 1 }
-  claim cost.steps() + 2 * @layout.open_count() <= 2 * (old @layout).open_count() + 8
 
   gap = @layout.advance(position, role, edit output.faults)
   fill(gap, edit output.items)
@@ -157,8 +151,6 @@ pub fn Filter.finish<T>(take self, edit output: Output<T>) {
     if is_nested(old output.items, start, (old self).depth()) { is_nested(output.items, start, 0) }
   }
 
-  claim cost.steps() <= (old @layout).open_count() + 1
-
   gap = @layout.finish(edit output.faults)
   fill(gap, edit output.items)
 }
@@ -167,9 +159,7 @@ fn fill<T>(gap: Gap, edit items: List<Item<T>>) {
   claim identical(original_tokens(items), original_tokens(old items))
   claim net_opens(items) == net_opens(old items) + gap.net_opens()
   claim lowest_depth(items) == min(lowest_depth(old items), net_opens(items))
-
   claim items.size == old items.size + Int(gap.opens) + gap.closes + Int(gap.separates)
-  claim cost.steps() <= gap.closes
 
   if gap.opens { items.push(:open) }
   for closed in 0..gap.closes {

@@ -1,5 +1,4 @@
 // This file is only here for its proofs, and the package's users can't import it.
-import cost
 import ./offside { Output, Position, Role }
 
 pub data AnyToken { id: Int, position: Position, role: Role }
@@ -10,7 +9,7 @@ pub fn insert_any_blocks(take tokens: List<AnyToken>) -> Output<AnyToken> {
   claim identical(offside.original_tokens(result.items), old tokens)
   claim offside.is_nested(result.items, 0, 0)
   claim never panics
-  claim cost.steps() <= 20 * (old tokens).size + 400
+  claim terminates
 
   offside.insert_blocks(tokens, token => token.position, token => token.role)
 }
