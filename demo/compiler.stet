@@ -17,15 +17,13 @@ const program = """
 
 const word_bytes = ascii_set_where(byte => byte.is_letter() or byte.is_digit())
 
-// A token is a word, or any other single character. The source has to be ASCII.
+// A token is a word, or any other single character. Columns count bytes.
 fn lex(source: Str) -> List<Token> {
-  require source.is_ascii()
-
   var tokens = List<Token>()
   for index, line in source.lines() {
     var start = line.skip(0, " ")
-    while start < line.size {
-      end = max(line.skip(start, word_bytes), start + 1)
+    while line.decode_char(start) is some((_, char_size)) {
+      end = max(line.skip(start, word_bytes), start + char_size)
       tokens.push(Token { text: line[start..end], line: index + 1, column: start + 1 })
       start = line.skip(end, " ")
     }

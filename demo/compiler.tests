@@ -10,3 +10,5 @@ test "a program that ends early is still balanced" {
   expect with_braces("if ready:\n  send(a, b").lines()
     == [`if ready : { send ( a , b }`, "error: line 2, column 7: this bracket is never closed"]
 }
+
+test "a character outside ASCII is one token" { expect with_braces("a × b\nc") == "a × b ; c" }
