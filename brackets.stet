@@ -37,7 +37,12 @@ pub fn Brackets.close(edit self, kind: BracketKind, position: Position, edit fau
     return
   }
 
-  while @pop() is some(opener) and opener.kind != kind { faults.push(opener.unclosed()) }
+  while @pop() is some(opener) and opener.kind != kind {
+    // Programs that add the package are shown each loop that isn't known to end.
+    decreases @openers.size
+
+    faults.push(opener.unclosed())
+  }
 }
 
 // Reports the brackets that are open at the end of the input, innermost first.
