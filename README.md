@@ -1,3 +1,87 @@
 # offside
+A Stet package that sits between a lexer and a parser, and turns indentation into balanced open, close and separator tokens. It works on your own token type.
 
-A Stet package that sits between a lexer and a parser, and turns indentation into open, close and separator tokens.
+Add it to a program with `stet add PATH/TO/THIS/FOLDER local/offside`. Then give it your tokens, a function for a token's position, and one for its role:
+
+```stet
+import local/offside { Position, Role }
+
+data Token { text: Str, line: Int, column: Int }
+
+fn position_of(token: Token) -> Position { Position { line: token.line, column: token.column } }
+
+fn role_of(token: Token) -> Role {
+  match token.text {
+    "do" => Role { introduces: :block }
+    "(" => Role { bracket: :open('(') }
+    ")" => Role { bracket: :close('(') }
+    else => Role {}
+  }
+}
+
+fn main() {
+  tokens: List<Token> = [
+    Token { text: "do", line: 1, column: 1 },
+    Token { text: "wash", line: 2, column: 3 },
+    Token { text: "dry", line: 3, column: 3 },
+    Token { text: "rest", line: 4, column: 1 },
+  ]
+
+  output = offside.insert_blocks(tokens, position_of, role_of)
+  for fault in output.faults { Log.line("{fault}") }
+
+  words = output.items.map(item => match item {
+    :token(token) => token.text
+    :open => "begin"
+    :close => "end"
+    :separator => ";"
+  })
+
+  Console.print(words.join(" "))  // do begin wash ; dry end ; rest
+}
+```
+
+There are two whole programs in demo/. compiler.stet lexes a small language, and notes.stet imports nested meeting notes.
+
+If the tokens aren't all at hand, start with `var filter = Filter.new(), output = Output<Token> {}`. Call `filter.push(token, position, role, edit output)` for each token, and `filter.finish(edit output)` at the end. No token is held back, and you may empty the output between calls.
+
+## The layout
+The first token sets the column of the top level, which gets no open or close. After that, outside brackets:
+- **A level line** gets a separator. Separators go between a block's lines, and not after its last.
+- **A shallower line** closes the blocks that it has left, and then gets a separator.
+- **A deeper line** continues the line above, unless a block was just introduced. Then it opens that block, and sets its column. So does a token on the same line as the one that introduced it.
+
+| A token's `Role` | What it does |
+|-|-|
+| `introduces: :block` | A block has to follow. |
+| `introduces: :optional_block` | A block may follow. If none does, nothing is inserted for it. |
+| `introduces: :continuation` | If the token ends a line, a level line after it gets no separator, as with a trailing `+`. |
+| `continues_line: true` | If the token starts a line, that line gets no separator, as with `else`. It still closes blocks. |
+| `bracket: :open(kind)` or `:close(kind)` | Nothing is inserted inside brackets, so no block starts there. The kind is any byte that's the same for an opener and its closer. |
+
+A role may set several fields. Leave comments and newlines out of the stream, since they'd be laid out like any token. If a token spans lines, give its Position a `last_line`. What a tab is worth is up to your lexer.
+
+## Faults
+The filter never fails, and its output is balanced even if there are faults, so check `output.faults` before you trust the structure. Each has a `problem` and a `position`, and prints as a message. They're in the order that they were found.
+
+| Problem | What's wrong | How the filter carries on |
+|-|-|-|
+| `:between_levels` | A line falls between two enclosing levels. | It's read as if it were level with the deeper one. |
+| `:left_of_top_level` | A line is shallower than the top level. | The top level moves out to its column. |
+| `:missing_block` | Nothing deeper follows a token that needs a block. | An empty block is inserted. |
+| `:missing_continuation` | A block or the input ends where a line should go on. | The line ends. |
+| `:unclosed_bracket` | An opener has no closer. | It lasts until a bracket around it closes, or the input ends. |
+| `:unopened_bracket` | A closer is outside all brackets. | It's an ordinary token. |
+| `:mismatched_bracket(opener)` | No opener of a closer's kind is open. | It closes the innermost one. |
+
+## What's proved
+These hold for any list of tokens, with any positions and roles:
+- Removing the inserted items gives back your tokens, in order.
+- Every open has its close, and no close comes before its open.
+- `insert_blocks` returns without a panic, as long as your two functions do and memory doesn't run out.
+- The choice of what goes before each token follows the three rules of the layout, given the levels that are open and what the token before it introduced. A line that's shallower than its block and matches no level is reported.
+- Nothing is inserted before a token while the filter has a bracket open.
+
+The first two are also proved of each `push` and `finish`. The proofs are checked for the demos' tokens, and for a token that carries any position and role (proved.stet).
+
+The rest is only tested, against examples, a slow model and generated programs of known structure. That covers what's remembered from one token to the next (a new block's column, and what was introduced), writing each choice out as items, which brackets match, the other faults, and that sound input has no faults. Linear time is tested too: a script runs two million tokens in each of five shapes, including those that would be quadratic for a filter that searched its stacks. Each takes about a tenth of a second.
