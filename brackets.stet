@@ -37,12 +37,7 @@ pub fn Brackets.close(edit self, kind: BracketKind, position: Position, edit fau
     return
   }
 
-  while @pop() is some(opener) and opener.kind != kind {
-    // Programs that add the package are shown each loop that isn't known to end.
-    decreases @openers.size
-
-    faults.push(opener.unclosed())
-  }
+  while @pop() is some(opener) and opener.kind != kind { faults.push(opener.unclosed()) }
 }
 
 // Reports the brackets that are open at the end of the input, innermost first.
@@ -51,6 +46,8 @@ pub fn Brackets.finish(self, edit faults: List<Fault>) {
 }
 
 fn Brackets.pop(edit self) -> Opener? {
+  claim @openers.size == old @openers.size - Int(result is not none)
+
   opener = try @openers.pop()
   @counts[opener.kind] -= 1
   opener
