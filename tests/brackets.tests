@@ -47,3 +47,9 @@ test "each kind of fault has its own message" {
     "line 6, column 0: this bracket is never closed",
   ]
 }
+
+test "faults come in the order that they were found, and not in the order of their lines" {
+  expect layout("(\n[\n( ) )\n)\n(\n[")
+    == "( [ ( ) ) ; ) ; ( [ ! unclosed_bracket 1:0 ! unopened_bracket 3:0"
+      + " ! unclosed_bracket 5:0 ! unclosed_bracket 4:0"
+}

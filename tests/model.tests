@@ -4,31 +4,38 @@ import offside { Bracket, Fault, Introduction, Item, Output, Position, Role }
 
 data Token { position: Position, role: Role }
 
-// For each token, and for the end of the input, says whether a bracket is open just before it.
-fn bracketed(tokens: [Token], edit faults: List<Fault>) -> List<Bool> {
-  var is_inside = List<Bool>(), openers = List<Token>()
-  for token in tokens {
-    is_inside.push(not openers.is_empty())
-    if token.role.bracket is some(:open(_)) { openers.push(token) }
-    some(:close(kind)) = token.role.bracket else continue
-    if openers.find_last_where(opener => opener.role.bracket == Bracket.open(kind)) is some(at) {
-      report_unclosed(openers[at + 1..], edit faults)
-      openers.truncate(at)
-    } else if openers.pop() is some(opener) {
-      faults.push(Fault { problem: :mismatched_bracket(opener.position), position: token.position })
-    } else {
-      faults.push(Fault { problem: :unopened_bracket, position: token.position })
-    }
-  }
-
-  report_unclosed(openers, edit faults)
-  is_inside + [not openers.is_empty()]
+// What the first pass finds at a token, or at the end of the input.
+data Bracketing {
+  is_inside: Bool,  // Whether a bracket is open just before it.
+  faults: List<Fault>,
 }
 
-fn report_unclosed(openers: [Token], edit faults: List<Fault>) {
-  for opener in reverse openers {
-    faults.push(Fault { problem: :unclosed_bracket, position: opener.position })
+fn bracketed(tokens: [Token]) -> List<Bracketing> {
+  var found = List<Bracketing>(), openers = List<Token>()
+  for token in tokens {
+    is_inside = not openers.is_empty()
+    found.push(Bracketing { is_inside, faults: match_bracket(token, edit openers) })
   }
+
+  found + [Bracketing { is_inside: not openers.is_empty(), faults: unclosed(openers) }]
+}
+
+fn match_bracket(token: Token, edit openers: List<Token>) -> List<Fault> {
+  if token.role.bracket is some(:open(_)) { openers.push(token) }
+  some(:close(kind)) = token.role.bracket else return []
+  if openers.find_last_where(opener => opener.role.bracket == Bracket.open(kind)) is some(at) {
+    faults = unclosed(openers[at + 1..])
+    openers.truncate(at)
+    faults
+  } else if openers.pop() is some(opener) {
+    [Fault { problem: :mismatched_bracket(opener.position), position: token.position }]
+  } else {
+    [Fault { problem: :unopened_bracket, position: token.position }]
+  }
+}
+
+fn unclosed(openers: [Token]) -> List<Fault> {
+  openers.reversed().map(opener => Fault { problem: :unclosed_bracket, position: opener.position })
 }
 
 // Nothing deeper follows this token.
@@ -46,14 +53,19 @@ fn leave(last: Token, is_leaving_block: Bool, edit output: Output<Token>) {
 fn model(tokens: [Token]) -> Output<Token> {
   var output = Output<Token> {}
   first = tokens.first() else return output
-  is_inside = bracketed(tokens, edit output.faults)
+  brackets = bracketed(tokens)
   var levels: List<Int> = [first.position.column]
   for at, token in tokens {
-    if at > 0 and not is_inside[at] { between(tokens[at - 1], token, edit levels, edit output) }
+    if at > 0 and not brackets[at].is_inside {
+      between(tokens[at - 1], token, edit levels, edit output)
+    }
+
     output.items.push(:token(token))
+    output.faults.extend(brackets[at].faults)
   }
 
-  if not is_inside[tokens.size] { leave(tokens[tokens.size - 1], true, edit output) }
+  output.faults.extend(brackets[tokens.size].faults)
+  if not brackets[tokens.size].is_inside { leave(tokens[tokens.size - 1], true, edit output) }
   for _ in 1..levels.size { output.items.push(:close) }
   output
 }
@@ -91,10 +103,7 @@ fn expect_agreement(tokens: [Token]) {
   actual = offside.insert_blocks(copy tokens, token => token.position, token => token.role)
   expected = model(tokens)
   expect actual.items == expected.items
-
-  // The model's two passes find the faults in another order.
-  expect actual.faults.sorted_by(fault => "{fault}")
-    == expected.faults.sorted_by(fault => "{fault}")
+  expect actual.faults == expected.faults
 }
 
 test "it agrees with the model on arbitrary tokens" (tokens: List<Token>) {
