@@ -1,18 +1,112 @@
 // Runs millions of tokens through a build, in the shapes that would overflow a recursive filter's
-// stack, or keep a quadratic one busy for hours.
-import offside { Bracket, Position, Role }
+// stack, or keep a quadratic one busy for hours. It fails if a token costs more in a longer stream.
+import offside { Bracket, Filter, Output, Position, Role }
+import unix { Process }
 
-const size = 2_000_000
+// Each is ten times the one before, so a quadratic filter is stopped long before the last.
+const sizes = [2_000, 20_000, 200_000, 2_000_000]
+
+// How many times as much a token may cost as it does in the shortest stream. Caches and fresh
+// memory make that up to 2 for a linear filter. Quadratic time would make it 1,000 by the end.
+const max_slowdown = 10
+
+// The fastest run counts, since a busy machine only ever adds time.
+const runs = 3
+
+type Shape =
+  | flat
+  | staircase
+  | stray_lines_at_the_foot_of_a_staircase
+  | short_blocks_at_the_foot_of_a_staircase
+  | closers_of_the_wrong_kind
+  | pairs_in_a_deep_nest
+  | one_closer_for_a_deep_nest
+  | unclosed_brackets
+
+// Each token is a number, and has a line to itself.
+fn Shape.position(self, line: Int, size: Int) -> Position {
+  half = size / 2
+  column = match self {
+    :staircase => line
+    :stray_lines_at_the_foot_of_a_staircase => if line < half { 2 * line } else { 2 * half - 3 }
+    :short_blocks_at_the_foot_of_a_staircase => if line < half { line } else { half + line % 2 }
+    else => 0
+  }
+
+  Position { line, column }
+}
+
+fn Shape.role(self, line: Int, size: Int) -> Role {
+  opener = Role { bracket: :open('(') }
+  is_first_half = line < size / 2
+  match self {
+    :flat => Role {}
+    :staircase | :stray_lines_at_the_foot_of_a_staircase => Role { introduces: :optional_block }
+    :short_blocks_at_the_foot_of_a_staircase => Role { introduces: :optional_block }
+    :closers_of_the_wrong_kind => if is_first_half { opener } else { Role { bracket: :close('[') } }
+    :pairs_in_a_deep_nest => if is_first_half { opener } else { square(line % 2 == 0) }
+    :one_closer_for_a_deep_nest => if 0 < line < size - 1 { opener } else { square(line == 0) }
+    :unclosed_brackets => opener
+  }
+}
+
+fn square(opens: Bool) -> Role {
+  Role { bracket: if opens { Bracket.open('[') } else { Bracket.close('[') } }
+}
 
 data Counts { opens: Int = 0, closes: Int = 0, separators: Int = 0, faults: Int = 0 }
 
-// Each token is a number, and has a line to itself.
-fn run(name: Str, column_of: fn(Int) -> Int, role_of: fn(Int) -> Role, expected: Counts) {
+fn Shape.expected(self, size: Int) -> Counts {
+  half = size / 2
+  match self {
+    :flat => Counts { separators: size - 1 }
+    :staircase => Counts { opens: size - 1, closes: size - 1 }
+    :stray_lines_at_the_foot_of_a_staircase => Counts {
+      opens: half - 1,
+      closes: half - 1,
+      separators: half,
+      faults: half,
+    }
+    :short_blocks_at_the_foot_of_a_staircase => Counts {
+      opens: half + half / 2,
+      closes: half + half / 2,
+      separators: half / 2 - 1,
+    }
+    :closers_of_the_wrong_kind | :pairs_in_a_deep_nest => Counts { faults: half }
+    :one_closer_for_a_deep_nest => Counts { faults: size - 2 }
+    :unclosed_brackets => Counts { faults: size }
+  }
+}
+
+type Interface = whole_list | token_at_a_time
+
+fn Interface.run(self, shape: Shape, take tokens: List<Int>) -> Output<Int> {
+  size = tokens.size
+  match self {
+    :whole_list => offside.insert_blocks(
+      tokens,
+      line => shape.position(line, size),
+      line => shape.role(line, size),
+    )
+    :token_at_a_time => {
+      var filter = Filter.new(), output = Output<Int> {}
+      for line in tokens {
+        filter.push(line, shape.position(line, size), shape.role(line, size), edit output)
+      }
+
+      filter.finish(edit output)
+      output
+    }
+  }
+}
+
+// Checks the output of one run, and returns its nanoseconds for each token. That's the processor's
+// time and not the clock's, so waiting for other programs doesn't count.
+fn cost_per_token(interface: Interface, shape: Shape, size: Size) -> F64 {
   tokens = List.filled_by(size, line => line)
-  start = Clock.monotonic()
-  output =
-    offside.insert_blocks(tokens, line => Position { line, column: column_of(line) }, role_of)
-  Console.print("{name}: {size} tokens in {Clock.monotonic() - start}")
+  start = Process.read_clock(:thread)
+  output = interface.run(shape, tokens)
+  spent = Process.read_clock(:thread) - start
 
   counts = Counts {
     opens: output.items.count(item => item is :open),
@@ -21,27 +115,31 @@ fn run(name: Str, column_of: fn(Int) -> Int, role_of: fn(Int) -> Role, expected:
     faults: output.faults.size,
   }
 
-  if counts != expected { panic("{name}: expected {expected}, but got {counts}") }
+  expected = shape.expected(size)
+  if counts != expected { panic("{shape}: expected {expected}, but got {counts}") }
+  F64(spent) / F64(size)
+}
+
+fn expect_linear(interface: Interface, shape: Shape) {
+  var costs = List<F64>()
+  for size in sizes {
+    var cost = F64.infinity()
+    for _ in 0..runs { cost = min(cost, cost_per_token(interface, shape, size)) }
+    costs.push(cost)
+    if cost > costs[0] * F64(max_slowdown) {
+      panic("{interface}, {shape}: not linear, with {describe(costs)}")
+    }
+  }
+
+  Console.print("{interface}, {shape}: {describe(costs)}")
+}
+
+fn describe(costs: [F64]) -> Text {
+  "{costs.map(cost => cost.to_fixed(0)).join(", ")} ns a token"
 }
 
 fn main() {
-  half = size / 2
-  note = Role { introduces: :optional_block }
-  run("flat", _ => 0, _ => Role {}, Counts { separators: size - 1 })
-  run("staircase", line => line, _ => note, Counts { opens: size - 1, closes: size - 1 })
-  run(
-    "stray lines at the foot of a staircase",
-    line => if line < half { 2 * line } else { 2 * half - 3 },
-    _ => note,
-    Counts { opens: half - 1, closes: half - 1, separators: half, faults: half },
-  )
-
-  run(
-    "closers of the wrong kind",
-    _ => 0,
-    line => Role { bracket: if line < half { Bracket.open('(') } else { Bracket.close('[') } },
-    Counts { faults: half },
-  )
-
-  run("unclosed brackets", _ => 0, _ => Role { bracket: :open('(') }, Counts { faults: size })
+  for interface in Interface.all {
+    for shape in Shape.all { expect_linear(interface, shape) }
+  }
 }
