@@ -2,31 +2,36 @@
 
 import ./offside { BracketKind, Fault, Position, Problem }
 
-type Opener { kind: BracketKind, position: Position }
+type Opener { kind: BracketKind, position: Position, is_outermost_of_kind: Bool }
 
 pub type Brackets {
   openers: List<Opener> = [],  // Those that are still open, outermost first.
-  // How many of the openers are of each kind. Searching them instead would take quadratic time on a
+  // Whether there's an opener of each kind. Searching them instead would take quadratic time on a
   // deep nest that's followed by closers of another kind.
-  counts: [Size; 256] = [0; 256],
+  is_open: [Bool; 256] = [false; 256],
 }
-  claim every kind in 0..256 {
-    @counts[kind] == @openers.count(opener => opener.kind == kind)
+  claim every kind in 0..256 { @is_open[kind] == has_kind(@openers, kind) }
+  claim every at, opener in @openers {
+    opener.is_outermost_of_kind == not has_kind(@openers[..at], opener.kind)
   }
+
+spec fn has_kind(openers: [Opener], kind: Int) -> Bool {
+  openers.count(opener => opener.kind == kind) > 0
+}
 
 pub fn Brackets.new() -> Brackets { Brackets {} }
 
 pub fn Brackets.depth(self) -> Size { @openers.size }
 
 pub fn Brackets.open(edit self, kind: BracketKind, position: Position) {
-  @openers.push(Opener { kind, position })
-  @counts[kind] += 1
+  @openers.push(Opener { kind, position, is_outermost_of_kind: not @is_open[kind] })
+  @is_open[kind] = true
 }
 
 // Closes the nearest opener of this kind, and any inside it. If there's none, the closer is taken
 // for a typo and closes the innermost one, which would otherwise hide the rest of the layout.
 pub fn Brackets.close(edit self, kind: BracketKind, position: Position, edit faults: List<Fault>) {
-  if @counts[kind] == 0 {
+  if not @is_open[kind] {
     problem: Problem = if @pop() is some(opener) {
       :mismatched_bracket(opener.position)
     } else {
@@ -49,7 +54,7 @@ fn Brackets.pop(edit self) -> Opener? {
   claim @openers.size == old @openers.size - Int(result is not none)
 
   opener = try @openers.pop()
-  @counts[opener.kind] -= 1
+  if opener.is_outermost_of_kind { @is_open[opener.kind] = false }
   opener
 }
 
