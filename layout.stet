@@ -2,11 +2,16 @@
 
 import ./brackets { Brackets }
 import ./offside { Fault, Introduction, Position, Role }
+import ./rules { Context, Insertion, Token }
 
 // What's inserted between two tokens, in this order. An empty block is an open and a close.
 pub data Gap { opens: Bool = false, closes: Int = 0, separates: Bool = false } where closes >= 0
 
 pub spec fn Gap.net_opens(self) -> Int { Int(@opens) - @closes }
+
+pub spec fn Gap.insertion(self) -> Insertion {
+  Insertion { opens: @opens, closes: @closes, separates: @separates }
+}
 
 pub type Layout {
   top_level: Int = 0,      // The first token sets this column.
@@ -15,11 +20,23 @@ pub type Layout {
   previous: Position? = none,
   introduced: Introduction = :nothing,  // What the previous token introduced, outside brackets.
 }
-  claim if @previous is none { @blocks.is_empty() }
+  claim if @previous is none {
+    @blocks.is_empty() and @brackets.depth() == 0 and @introduced is :nothing
+  }
   // No block is shallower than one that it's in.
   claim every inner, column in @blocks {
     @top_level <= column and every outer in 0..inner { @blocks[outer] <= column }
   }
+
+// This state, as the rules see it.
+pub spec fn Layout.context(self) -> Context {
+  Context {
+    previous: @previous,
+    introduced: @introduced,
+    levels: if @previous is none { [] } else { [@top_level] + @blocks },
+    brackets: @brackets.listed(),
+  }
+}
 
 pub fn Layout.new() -> Layout { Layout {} }
 
@@ -28,6 +45,8 @@ pub fn Layout.depth(self) -> Size { @blocks.size }
 // Moves past one token, and returns what goes before it.
 pub fn Layout.advance(edit self, position: Position, role: Role, edit faults: List<Fault>) -> Gap {
   claim @depth() == (old self).depth() + result.net_opens()
+  claim result.insertion() == (old self).context().insertion(Token { position, role })
+  claim @context() == (old self).context().after(Token { position, role })
 
   spec before = old self
   spec levels = [before.top_level] + before.blocks
@@ -85,6 +104,7 @@ pub fn Layout.advance(edit self, position: Position, role: Role, edit faults: Li
 // Returns what goes after the last token.
 pub fn Layout.finish(self, edit faults: List<Fault>) -> Gap {
   claim @depth() + result.net_opens() == 0
+  claim result.insertion() == @context().closing(0)
 
   @brackets.finish(edit faults)
   previous = @previous else return Gap {}

@@ -1,7 +1,98 @@
 // What the filter has to do, in terms of the caller's tokens. The claims in the other modules say
 // that the code does just this. It's never compiled, and calls none of the code that it judges.
 
-import ./offside { BracketKind, Fault, Position }
+import ./offside { BracketKind, Fault, Introduction, Position, Role }
+
+// All that the filter is told about one of the caller's tokens.
+pub data Token { position: Position, role: Role }
+
+// What the tokens so far mean for the next one.
+pub spec data Context {
+  previous: Position? = none,
+  introduced: Introduction = :nothing,  // What the previous token introduced, outside brackets.
+  levels: List<Int> = [],               // The column of the top level, and then of each open block.
+  brackets: List<OpenBracket> = [],
+}
+
+// What's inserted between two tokens, in this order.
+pub spec data Insertion { opens: Bool = false, closes: Int = 0, separates: Bool = false }
+
+// How a token stands to those before it.
+pub spec type Placement =
+  | first
+  | in_brackets
+  // It's in mid-line or on a deeper line, and either starts a block that was just introduced, or
+  // carries on the line.
+  | starts_block
+  | carries_on
+  // It starts a line of the block at this depth, where 0 is the top level.
+  | starts_line(Int)
+
+pub spec fn Context.placement(self, position: Position) -> Placement {
+  previous = @previous else return :first
+  if not @brackets.is_empty() { return :in_brackets }
+
+  // A line belongs to the outermost level that it isn't deeper than.
+  is_new_line = position.line != (previous.last_line else previous.line)
+  if is_new_line and @levels.find_where(level => position.column <= level) is some(depth) {
+    return :starts_line(depth)
+  }
+
+  if @introduced is :block | :optional_block { :starts_block } else { :carries_on }
+}
+
+pub spec fn Context.insertion(self, token: Token) -> Insertion {
+  match @placement(token.position) {
+    :first | :in_brackets | :carries_on => Insertion {}
+    :starts_block => Insertion { opens: true }
+    :starts_line(depth) => {
+      is_carried_over = @introduced is :continuation and depth == @depth()
+      Insertion {
+        ..@closing(depth),
+        separates: not token.role.continues_line and not is_carried_over,
+      }
+    }
+  }
+}
+
+// Closes the blocks that are deeper than this, after an empty one if a block is missing.
+pub spec fn Context.closing(self, depth: Int) -> Insertion {
+  is_missing = @introduced is :block
+  Insertion { opens: is_missing, closes: Int(is_missing) + @depth() - depth }
+}
+
+// How many blocks are open.
+pub spec fn Context.depth(self) -> Int { max(@levels.size - 1, 0) }
+
+pub spec fn Context.after(self, token: Token) -> Context {
+  brackets = brackets_after(@brackets, token)
+  Context {
+    previous: token.position,
+    introduced: if brackets.is_empty() { token.role.introduces } else { :nothing },
+    levels: @levels_after(token.position),
+    brackets,
+  }
+}
+
+pub spec fn Context.levels_after(self, position: Position) -> [Int] {
+  column = position.column
+  match @placement(position) {
+    // A line to the left of the top level moves it.
+    :first | :starts_line(0) => [column]
+    :starts_line(depth) => @levels[..depth + 1]
+    // A block has its first token's column, but is never shallower than the block around it.
+    :starts_block => @levels + [max(column, @levels.last() else column)]
+    :in_brackets | :carries_on => @levels
+  }
+}
+
+pub spec fn brackets_after(brackets: [OpenBracket], token: Token) -> [OpenBracket] {
+  match token.role.bracket {
+    some(:open(kind)) => brackets + [OpenBracket { kind, position: token.position }]
+    some(:close(kind)) => left_open(brackets, kind)
+    none => brackets
+  }
+}
 
 // An opener that hasn't been closed yet. A list of them has the outermost first.
 pub data OpenBracket { kind: BracketKind, position: Position }
