@@ -47,6 +47,7 @@ pub fn Layout.advance(edit self, position: Position, role: Role, edit faults: Li
   claim @depth() == (old self).depth() + result.net_opens()
   claim result.insertion() == (old self).context().insertion(Token { position, role })
   claim @context() == (old self).context().after(Token { position, role })
+  claim faults == old faults + (old self).context().faults(Token { position, role })
 
   spec before = old self
   spec levels = [before.top_level] + before.blocks
@@ -105,6 +106,7 @@ pub fn Layout.advance(edit self, position: Position, role: Role, edit faults: Li
 pub fn Layout.finish(self, edit faults: List<Fault>) -> Gap {
   claim @depth() + result.net_opens() == 0
   claim result.insertion() == @context().closing(0)
+  claim faults == old faults + @context().final_faults()
 
   @brackets.finish(edit faults)
   previous = @previous else return Gap {}

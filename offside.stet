@@ -4,6 +4,7 @@
 pub module
 
 import ./layout { Gap, Layout }
+import ./rules { Context, Token }
 
 must only panic explicitly
 
@@ -114,10 +115,13 @@ pub fn insert_blocks<T>(
 pub type Filter { layout: Layout }
 
 pub fn Filter.new() -> Filter {
-  claim result.depth() == 0
+  claim result.depth() == 0 and result.context() == Context {}
 
   Filter { layout: Layout.new() }
 }
+
+// What the tokens so far mean for the next one.
+spec fn Filter.context(self) -> Context { @layout.context() }
 
 // How many blocks are open.
 pub fn Filter.depth(self) -> Size { @layout.depth() }
@@ -139,6 +143,12 @@ pub fn Filter.push<T>(
 
   claim if (old @layout).is_in_brackets() { output.items.size == old output.items.size + 1 }
 
+  // It follows the rules, and only ever adds to the output.
+  spec before = (old self).context()
+
+  claim @context() == before.after(Token { position, role })
+  claim output.faults == old output.faults + before.faults(Token { position, role })
+
   gap = @layout.advance(position, role, edit output.faults)
   fill(gap, edit output.items)
   output.items.push(:token(token))
@@ -150,6 +160,8 @@ pub fn Filter.finish<T>(take self, edit output: Output<T>) {
   claim every start: Int {
     if is_nested(old output.items, start, (old self).depth()) { is_nested(output.items, start, 0) }
   }
+
+  claim output.faults == old output.faults + (old self).context().final_faults()
 
   gap = @layout.finish(edit output.faults)
   fill(gap, edit output.items)

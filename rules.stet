@@ -86,6 +86,38 @@ pub spec fn Context.levels_after(self, position: Position) -> [Int] {
   }
 }
 
+// The faults that come to light at this token: those of the line that it ends, of its own column,
+// and then of its bracket.
+pub spec fn Context.faults(self, token: Token) -> [Fault] {
+  @line_faults(token.position) + bracket_faults(@brackets, token)
+}
+
+pub spec fn Context.line_faults(self, position: Position) -> [Fault] {
+  :starts_line(depth) = @placement(position) else return []
+  ended = @unfinished(depth < @depth())
+  if position.column == @levels[depth] { return ended }
+  ended
+    + [Fault { problem: if depth == 0 { :left_of_top_level } else { :between_levels }, position }]
+}
+
+// The faults that come to light when the input ends.
+pub spec fn Context.final_faults(self) -> [Fault] { unclosed(@brackets) + @unfinished(true) }
+
+// What the previous token is left waiting for, when nothing deeper follows it.
+pub spec fn Context.unfinished(self, ends_block: Bool) -> [Fault] {
+  position = @previous else return []
+  match @introduced {
+    :block => [Fault { problem: :missing_block, position }]
+    :continuation if ends_block => [Fault { problem: :missing_continuation, position }]
+    else => []
+  }
+}
+
+pub spec fn bracket_faults(brackets: [OpenBracket], token: Token) -> [Fault] {
+  some(:close(kind)) = token.role.bracket else return []
+  closer_faults(brackets, kind, token.position)
+}
+
 pub spec fn brackets_after(brackets: [OpenBracket], token: Token) -> [OpenBracket] {
   match token.role.bracket {
     some(:open(kind)) => brackets + [OpenBracket { kind, position: token.position }]
