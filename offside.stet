@@ -4,7 +4,7 @@
 pub module
 
 import ./layout { Gap, Layout }
-import ./rules { Context, Token }
+import ./rules { Context, Insertion, Token }
 
 must only panic explicitly
 
@@ -95,11 +95,21 @@ pub fn insert_blocks<T>(
   claim identical(original_tokens(result.items), old tokens)
   claim is_nested(result.items, 0, 0)
 
+  // The output is just what the rules give for these tokens.
+  spec described =
+    (old tokens).map(token => Token { position: position_of(token), role: role_of(token) })
+
+  claim identical(result.items, rules.items(old tokens, described))
+  claim result.faults == rules.faults(described)
+
   var filter = Filter.new(), output = Output<T> {}
   for at, token in take tokens {
     // The output so far is right, apart from the blocks that are still open.
     invariant identical(original_tokens(output.items), (old tokens)[..at])
     invariant is_nested(output.items, 0, filter.depth())
+    invariant filter.context() == rules.context(described[..at])
+    invariant identical(output.items, rules.items_so_far((old tokens)[..at], described[..at]))
+    invariant output.faults == rules.faults_so_far(described[..at])
 
     position = position_of(token)
     role = role_of(token)
@@ -145,8 +155,10 @@ pub fn Filter.push<T>(
 
   // It follows the rules, and only ever adds to the output.
   spec before = (old self).context()
+  spec inserted = before.insertion(Token { position, role }).items<T>()
 
   claim @context() == before.after(Token { position, role })
+  claim identical(output.items, old output.items + inserted + [Item.token(old token)])
   claim output.faults == old output.faults + before.faults(Token { position, role })
 
   gap = @layout.advance(position, role, edit output.faults)
@@ -161,6 +173,7 @@ pub fn Filter.finish<T>(take self, edit output: Output<T>) {
     if is_nested(old output.items, start, (old self).depth()) { is_nested(output.items, start, 0) }
   }
 
+  claim identical(output.items, old output.items + (old self).context().closing(0).items<T>())
   claim output.faults == old output.faults + (old self).context().final_faults()
 
   gap = @layout.finish(edit output.faults)
@@ -172,10 +185,15 @@ fn fill<T>(gap: Gap, edit items: List<Item<T>>) {
   claim net_opens(items) == net_opens(old items) + gap.net_opens()
   claim lowest_depth(items) == min(lowest_depth(old items), net_opens(items))
   claim items.size == old items.size + Int(gap.opens) + gap.closes + Int(gap.separates)
+  claim identical(items, old items + gap.insertion().items<T>())
 
   if gap.opens { items.push(:open) }
   for closed in 0..gap.closes {
     invariant net_opens(items) == net_opens(old items) + Int(gap.opens) - closed
+    invariant identical(
+      items,
+      old items + Insertion { opens: gap.opens, closes: closed }.items<T>(),
+    )
 
     items.push(:close)
   }

@@ -1,10 +1,42 @@
 // What the filter has to do, in terms of the caller's tokens. The claims in the other modules say
 // that the code does just this. It's never compiled, and calls none of the code that it judges.
 
-import ./offside { BracketKind, Fault, Introduction, Position, Role }
+import ./offside { BracketKind, Fault, Introduction, Item, Position, Role }
 
 // All that the filter is told about one of the caller's tokens.
 pub data Token { position: Position, role: Role }
+
+// The whole output's items. `described` has the position and role of each of the tokens.
+pub spec fn items<T>(tokens: [T], described: [Token]) -> [Item<T>] {
+  require tokens.size == described.size
+
+  items_so_far(tokens, described) + context(described).closing(0).items<T>()
+}
+
+// The whole output's faults, in the order that they come to light.
+pub spec fn faults(tokens: [Token]) -> [Fault] {
+  faults_so_far(tokens) + context(tokens).final_faults()
+}
+
+pub spec fn items_so_far<T>(tokens: [T], described: [Token]) -> [Item<T>] {
+  require tokens.size == described.size
+
+  if tokens.is_empty() { return [] }
+  last = tokens.size - 1
+  inserted = context(described[..last]).insertion(described[last]).items<T>()
+  items_so_far(tokens[..last], described[..last]) + inserted + [Item.token(tokens[last])]
+}
+
+pub spec fn faults_so_far(tokens: [Token]) -> [Fault] {
+  last = tokens.last() else return []
+  before = tokens[..tokens.size - 1]
+  faults_so_far(before) + context(before).faults(last)
+}
+
+pub spec fn context(tokens: [Token]) -> Context {
+  last = tokens.last() else return Context {}
+  context(tokens[..tokens.size - 1]).after(last)
+}
 
 // What the tokens so far mean for the next one.
 pub spec data Context {
@@ -16,6 +48,16 @@ pub spec data Context {
 
 // What's inserted between two tokens, in this order.
 pub spec data Insertion { opens: Bool = false, closes: Int = 0, separates: Bool = false }
+
+pub spec fn Insertion.items<T>(self) -> [Item<T>] {
+  repeated<T>(:open, Int(@opens))
+    + repeated<T>(:close, @closes)
+    + repeated<T>(:separator, Int(@separates))
+}
+
+pub spec fn repeated<T>(item: Item<T>, count: Int) -> [Item<T>] {
+  if count <= 0 { [] } else { repeated(item, count - 1) + [item] }
+}
 
 // How a token stands to those before it.
 pub spec type Placement =
