@@ -1,6 +1,6 @@
 // This file is only here for its proofs, and the package's users can't import it.
-import ./offside { Output, Position, Role }
-import ./rules { Token }
+import ./offside { Bracket, BracketKind, Item, Output, Position, Role }
+import ./rules { OpenBracket, Token }
 
 pub data AnyToken { id: Int, position: Position, role: Role }
 
@@ -19,4 +19,113 @@ pub fn insert_any_blocks(take tokens: List<AnyToken>) -> Output<AnyToken> {
 
 spec fn described(tokens: [AnyToken]) -> [Token] {
   tokens.map(token => Token { position: token.position, role: token.role })
+}
+
+// The claims below are about the harm that a caller could come to. They're worded without the
+// rules, so they'd catch a mistake that the rules and the code share.
+
+// A caller who's told of no fault can trust the output.
+pub fn insert_trusted_blocks(take tokens: List<AnyToken>) -> Output<AnyToken> {
+  // Each kind of bracket balances, and nothing is inserted between an opener and its closer.
+  claim if result.faults.is_empty() {
+    every kind: BracketKind {
+      keeps_brackets(result.items, kind) and surplus(result.items, kind) == 0
+    }
+  } by {
+    prove every kind: BracketKind {
+      keeps_brackets(result.items, kind) and surplus(result.items, kind) == 0
+    } by {
+      whole_output_keeps_brackets(old tokens, kind)
+    }
+  }
+
+  // The input didn't stop where more had to follow.
+  claim if result.faults.is_empty() and (old tokens).last() is some(last) {
+    last.role.introduces is :nothing | :optional_block
+  }
+
+  insert_any_blocks(tokens)
+}
+
+// How many more openers than closers of this kind there are.
+spec fn surplus(items: [Item<AnyToken>], kind: BracketKind) -> Int {
+  items.count(item => item is :token(token) and token.role.bracket == Bracket.open(kind))
+    - items.count(item => item is :token(token) and token.role.bracket == Bracket.close(kind))
+}
+
+// Whether closers never outnumber openers, and an item is only inserted where they're even.
+spec fn keeps_brackets(items: [Item<AnyToken>], kind: BracketKind) -> Bool {
+  last = items.last() else return true
+  keeps_brackets(items[..items.size - 1], kind)
+    and if last is :token(_) { surplus(items, kind) >= 0 } else { surplus(items, kind) == 0 }
+}
+
+proof fn whole_output_keeps_brackets(tokens: [AnyToken], kind: BracketKind) {
+  require rules.faults(described(tokens)).is_empty()
+
+  spec items = rules.items(tokens, described(tokens))
+
+  claim keeps_brackets(items, kind) and surplus(items, kind) == 0
+
+  output_so_far_keeps_brackets(tokens, kind)
+  insertion_keeps_brackets(
+    rules.items_so_far(tokens, described(tokens)),
+    rules.context(described(tokens)).closing(0).items<AnyToken>(),
+    kind,
+  )
+}
+
+proof fn output_so_far_keeps_brackets(tokens: [AnyToken], kind: BracketKind) {
+  require rules.faults_so_far(described(tokens)).is_empty()
+
+  spec items = rules.items_so_far(tokens, described(tokens))
+
+  claim keeps_brackets(items, kind)
+  claim surplus(items, kind) == open_count(rules.context(described(tokens)).brackets, kind)
+
+  if tokens.last() is some(last) {
+    before = tokens[..tokens.size - 1]
+    token = Token { position: last.position, role: last.role }
+    prove described(tokens) == described(before) + [token]
+    context = rules.context(described(before))
+    earlier = rules.items_so_far(before, described(before))
+    inserted = context.insertion(token).items<AnyToken>()
+    output_so_far_keeps_brackets(before, kind)
+    prove items == earlier + inserted + [Item.token(last)]
+    if context.brackets.is_empty() {
+      insertion_keeps_brackets(earlier, inserted, kind)
+    } else {
+      prove inserted == []
+    }
+
+    sound_token_counts(context.brackets, token, kind)
+  }
+}
+
+spec fn open_count(brackets: [OpenBracket], kind: BracketKind) -> Int {
+  brackets.count(bracket => bracket.kind == kind)
+}
+
+proof fn sound_token_counts(brackets: [OpenBracket], token: Token, kind: BracketKind) {
+  require rules.bracket_faults(brackets, token).is_empty()
+
+  claim open_count(rules.brackets_after(brackets, token), kind)
+    == open_count(brackets, kind)
+      + Int(token.role.bracket == Bracket.open(kind))
+      - Int(token.role.bracket == Bracket.close(kind))
+}
+
+proof fn insertion_keeps_brackets(
+  items: [Item<AnyToken>],
+  inserted: [Item<AnyToken>],
+  kind: BracketKind,
+) {
+  require keeps_brackets(items, kind), surplus(items, kind) == 0
+  require every item in inserted { item is not :token(_) }
+
+  claim keeps_brackets(items + inserted, kind) and surplus(items + inserted, kind) == 0
+
+  if not inserted.is_empty() {
+    insertion_keeps_brackets(items, inserted[..inserted.size - 1], kind)
+  }
 }

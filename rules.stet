@@ -56,6 +56,8 @@ pub spec fn Insertion.items<T>(self) -> [Item<T>] {
 }
 
 pub spec fn repeated<T>(item: Item<T>, count: Int) -> [Item<T>] {
+  claim every each in result { identical(each, item) }
+
   if count <= 0 { [] } else { repeated(item, count - 1) + [item] }
 }
 
