@@ -129,3 +129,44 @@ proof fn insertion_keeps_brackets(
     insertion_keeps_brackets(items, inserted[..inserted.size - 1], kind)
   }
 }
+
+// A line that's aligned with a block's first line is in that block, whatever is nested between
+// them.
+pub proof fn aligned_lines_share_a_block(tokens: [Token], first: Int, later: Int) {
+  require 0 < first < later < tokens.size
+  require starts_line(tokens, first) and depth_after(tokens, first) > depth_after(tokens, first - 1)
+  require starts_line(tokens, later) and rules.context(tokens[..later]).brackets.is_empty()
+  require tokens[later].position.column == tokens[first].position.column
+  require every at in first..later { tokens[at].position.column >= tokens[first].position.column }
+
+  claim depth_after(tokens, later) == depth_after(tokens, first)
+
+  block_stays_open(tokens, first, later - 1)
+}
+
+spec fn starts_line(tokens: [Token], at: Int) -> Bool {
+  require 0 < at < tokens.size
+
+  previous = tokens[at - 1].position
+  tokens[at].position.line != (previous.last_line else previous.line)
+}
+
+spec fn depth_after(tokens: [Token], at: Int) -> Int {
+  require 0 <= at < tokens.size
+
+  rules.context(tokens[..at + 1]).depth()
+}
+
+proof fn block_stays_open(tokens: [Token], first: Int, last: Int) {
+  require 0 < first <= last < tokens.size
+  require starts_line(tokens, first) and depth_after(tokens, first) > depth_after(tokens, first - 1)
+  require every at in first..=last { tokens[at].position.column >= tokens[first].position.column }
+
+  spec levels = rules.context(tokens[..last + 1]).levels
+  spec depth = depth_after(tokens, first)
+
+  claim depth < levels.size and levels[depth] == tokens[first].position.column
+  claim every outer in 0..depth { levels[outer] < levels[depth] }
+
+  if first < last { block_stays_open(tokens, first, last - 1) }
+}
