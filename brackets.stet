@@ -69,11 +69,7 @@ pub fn Brackets.close(edit self, kind: BracketKind, position: Position, edit fau
 pub fn Brackets.finish(self, edit faults: List<Fault>) {
   claim faults == old faults + rules.unclosed(@listed())
 
-  for at, opener in reverse @openers {
-    invariant faults == old faults + rules.unclosed(@listed()[at..])
-
-    faults.push(opener.unclosed())
-  }
+  for opener in reverse @openers { faults.push(opener.unclosed()) }
 }
 
 fn Brackets.pop(edit self) -> Opener? {
