@@ -21,8 +21,8 @@ spec fn described(tokens: [AnyToken]) -> [Token] {
   tokens.map(token => Token { position: token.position, role: token.role })
 }
 
-// The claims below are about the harm that a caller could come to. They're worded without the
-// rules, so they'd catch a mistake that the rules and the code share.
+// The claims below are about the harm that a caller could come to. They don't restate the rules,
+// so they'd catch a mistake that the rules and the code share.
 
 // A caller who's told of no fault can trust the output.
 pub fn insert_trusted_blocks(take tokens: List<AnyToken>) -> Output<AnyToken> {
@@ -140,6 +140,9 @@ pub proof fn aligned_lines_share_a_block(tokens: [Token], first: Int, later: Int
   require every at in first..later { tokens[at].position.column >= tokens[first].position.column }
 
   claim depth_after(tokens, later) == depth_after(tokens, first)
+  claim every at in first..later { depth_after(tokens, at) >= depth_after(tokens, first) } by {
+    block_stays_open(tokens, first, at)
+  }
 
   block_stays_open(tokens, first, later - 1)
 }
