@@ -10,7 +10,7 @@
 2. Every open has its close, properly nested, however broken my input is.
 3. A line level with its block gets a separator, a shallower one closes blocks, and a deeper one continues the line above unless a block was just introduced.
 4. Nothing is inserted inside my brackets, whatever the columns there.
-5. I'm told of unmatched brackets, of input that ends early and of lines between two levels, and of nothing when my input is sound.
+5. I'm told of unmatched brackets, of input that ends early and of lines between two levels, and of nothing when my input is sound. Faults come in the order that they were found, and none is taken back.
 6. No input crashes the filter, or takes more than linear time.
 
 ## Other rules

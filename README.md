@@ -62,7 +62,7 @@ The first token sets the column of the top level, which gets no open or close. A
 A role may set several fields. Leave comments and newlines out of the stream, since they'd be laid out like any token. If a token spans lines, give its Position a `last_line`. What a tab is worth is up to your lexer.
 
 ## Faults
-The filter never fails, and its output is balanced even if there are faults, so check `output.faults` before you trust the structure. Each has a `problem` and a `position`, and prints as a message. They're in the order that they were found.
+The filter never fails, and its output is balanced even if there are faults, so check `output.faults` before you trust the structure. Each has a `problem` and a `position`, and prints as a message. They're in the order that they were found, which isn't always that of their lines: an unclosed bracket is only found when a bracket around it closes or the input ends.
 
 | Problem | What's wrong | How the filter carries on |
 |-|-|-|
@@ -78,10 +78,21 @@ The filter never fails, and its output is balanced even if there are faults, so 
 These hold for any list of tokens, with any positions and roles:
 - Removing the inserted items gives back your tokens, in order.
 - Every open has its close, and no close comes before its open.
-- `insert_blocks` returns without a panic, as long as your two functions do and memory doesn't run out.
-- The choice of what goes before each token follows the three rules of the layout, given the levels that are open and what the token before it introduced. A line that's shallower than its block and matches no level is reported.
-- Nothing is inserted before a token while the filter has a bracket open.
+- `insert_blocks` returns without a panic, as long as your two functions do and memory doesn't run out. The package has no unproved guard.
+- The items are exactly those that "The layout" describes, with the recovery in "Faults". That includes each block's column, which closer ends which bracket, and that nothing is inserted while a bracket is open.
+- The faults are exactly those in the table, each with its position, in the order that they were found. So every unmatched bracket, early end and line between two levels is reported, and input that has none of the table's problems gets no fault.
 
-The first two are also proved of each `push` and `finish`. The proofs are checked for the demos' tokens, and for a token that carries any position and role (proved.stet).
+All but the third are also proved of each `push` and `finish`. Those only ever add to the output, so a fault stays once it's there.
 
-The rest is only tested, against examples, a slow model and generated programs of known structure. That covers what's remembered from one token to the next (a new block's column, and what was introduced), writing each choice out as items, which brackets match, the other faults, and that sound input has no faults. Linear time is tested too: a script runs two million tokens in each of five shapes, including those that would be quadratic for a filter that searched its stacks. Each takes about a tenth of a second.
+"Exactly" means by rules.stet, which writes those two sections out as definitions over your tokens, and shares no code with the filter. It could share a mistake, so proved.stet also proves these, which don't restate it:
+- If there's no fault, each kind of bracket balances, and nothing is inserted where your openers of a kind outnumber their closers.
+- If there's no fault, the last token doesn't need a block or a continuation.
+- If a line opens a block, a later line in the same column is in that block, as long as it's outside brackets and no token between them is further left.
+
+**Where the proofs stop.** They're checked for the tokens of the demos and the large test, and for a token that carries any position and role (proved.stet). The claims that the whole list's output is exact call your two functions, so they only cover functions that have no effects. Nothing is proved of your lexer's positions and roles. To rely on a claim for your own types, put one on your function that calls the package.
+
+## What's only tested
+- **Linear time.** test/large.stet runs eight shapes through both interfaces, including those that would be quadratic for a filter that searched its stacks. It goes from two thousand tokens to two million, and fails if the processor time for a token grows more than tenfold. So it would miss a slow shape that isn't there, or a factor as small as a logarithm. Two million tokens take about a tenth of a second.
+- **That rules.stet says what was meant.** The filter is compared with examples, with a slow model (the order of faults included), and with generated programs of known structure, which have to give that structure and no fault.
+- **The faults' messages,** and that each of your functions is called once for each token, in order.
+- **Adding the package.** test/user.sh adds it to a new program, fails if the user is warned of anything unproved, and runs the example above.
