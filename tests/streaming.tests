@@ -16,6 +16,29 @@ test "each token comes out at once, and the output can be emptied between calls"
   expect describe(output) == "< > ! missing_block 3:2"
 }
 
+fn stream(source: Str, edit filter: Filter) -> Text {
+  var output = Output<Word> {}
+  for word in words(source) { filter.push(word, word.position, role_of(word), edit output) }
+  filter.finish(edit output)
+  describe(output)
+}
+
+test "a stream leaves nothing behind for the next one through the same filter" {
+  var filter = Filter.new()
+  expect stream("do\n  a", edit filter) == "do < a >"
+  expect stream("do\n  b", edit filter) == "do < b >"
+  expect stream("  c (", edit filter) == "c ( ! unclosed_bracket 0:4"
+  expect stream("d\ne do", edit filter) == "d ; e do < > ! missing_block 1:2"
+  expect stream("  f\n  g", edit filter) == "f ; g"
+}
+
+test "a second finish adds nothing" {
+  var filter = Filter.new()
+  expect stream("do\n  a (", edit filter) == "do < a ( > ! unclosed_bracket 1:4"
+  expect stream("", edit filter) == ""
+  expect filter.depth() == 0
+}
+
 unique type Ticket { line: Int }
 
 test "tokens are moved and not copied, and each is asked about once, in order" {
