@@ -1,5 +1,5 @@
 // This file is only here for its proofs, and the package's users can't import it.
-import ./offside { Bracket, BracketKind, Item, Output, Position, Role }
+import ./offside { Bracket, BracketKind, Filter, Item, Output, Position, Role }
 import ./rules { OpenBracket, Token }
 
 pub data AnyToken { id: Int, position: Position, role: Role }
@@ -23,6 +23,28 @@ spec fn described(tokens: [AnyToken]) -> [Token] {
 
 // The claims below are about the harm that a caller could come to. They don't restate the rules,
 // so they'd catch a mistake that the rules and the code share.
+
+pub type Call = push(AnyToken) | finish
+
+// However a caller mixes its calls on one filter, no close comes before its open, `depth` counts
+// the blocks that the output has open, and none is open after a finish.
+pub fn make_calls(calls: [Call]) -> (Filter, Output<AnyToken>) {
+  claim offside.is_nested(result.1.items, 0, result.0.depth())
+  claim if calls.last() is some(:finish) { result.0.depth() == 0 }
+
+  var filter = Filter.new(), output = Output<AnyToken> {}
+  for at, call in calls {
+    invariant offside.is_nested(output.items, 0, filter.depth())
+    invariant if calls[..at].last() is some(:finish) { filter.depth() == 0 }
+
+    match call {
+      :push(token) => filter.push(token, token.position, token.role, edit output)
+      :finish => filter.finish(edit output)
+    }
+  }
+
+  (filter, output)
+}
 
 // A caller who's told of no fault can trust the output.
 pub fn insert_trusted_blocks(take tokens: List<AnyToken>) -> Output<AnyToken> {

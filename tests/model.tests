@@ -1,6 +1,6 @@
 // Compares the package with a slow model on any stream at all. The model shares no code with it,
 // and works in two passes: first the brackets, and then the columns of what's outside them.
-import offside { Bracket, Fault, Introduction, Item, Output, Position, Role }
+import offside { Bracket, Fault, Filter, Introduction, Item, Output, Position, Role }
 
 data Token { position: Position, role: Role }
 
@@ -148,6 +148,17 @@ fn crowded(steps: [Step]) -> List<Token> {
 
 test "it agrees with the model on crowded tokens" (steps: List<Step>) {
   expect_agreement(crowded(steps))
+}
+
+test "each stream through one filter agrees with the model" (streams: List<List<Step>>) {
+  var filter = Filter.new()
+  for steps in streams {
+    tokens = crowded(steps)
+    var output = Output<Token> {}
+    for token in tokens { filter.push(token, token.position, token.role, edit output) }
+    filter.finish(edit output)
+    expect output == model(tokens)
+  }
 }
 
 // Calls visit with every list of this length that can be made from the choices.
