@@ -12,6 +12,7 @@
 4. Nothing is inserted inside my brackets, whatever the columns there.
 5. I'm told of unmatched brackets, of input that ends early and of lines between two levels, and of nothing when my input is sound. Faults come in the order that they were found, and none is taken back.
 6. No input crashes the filter, or takes more than linear time.
+7. Once I've finished a stream, nothing of it affects the next one through the same filter.
 
 ## Other rules
 - A block only has to be deeper than the block around it, and not than the continuation line that introduced it.

@@ -43,7 +43,7 @@ fn main() {
 
 There are two whole programs in demo/. compiler.stet lexes a small language, and notes.stet imports nested meeting notes.
 
-If the tokens aren't all at hand, start with `var filter = Filter.new(), output = Output<Token> {}`. Call `filter.push(token, position, role, edit output)` for each token, and `filter.finish(edit output)` at the end. No token is held back, and you may empty the output between calls.
+If the tokens aren't all at hand, start with `var filter = Filter.new(), output = Output<Token> {}`. Call `filter.push(token, position, role, edit output)` for each token, and `filter.finish(edit output)` at the end. No token is held back, and you may empty the output between calls. Only `finish` closes the last blocks and reports an early end, so call it even if your lexer stops early. After it, the filter is ready for another stream.
 
 ## The layout
 The first token sets the column of the top level, which gets no open or close. After that, outside brackets:
@@ -82,7 +82,7 @@ These hold for any list of tokens, with any positions and roles:
 - The items are exactly those that "The layout" describes, with the recovery in "Faults". That includes each block's column, which closer ends which bracket, and that nothing is inserted while a bracket is open.
 - The faults are exactly those in the table, each with its position, in the order that they were found. So every unmatched bracket, early end and line between two levels is reported, and input that has none of the table's problems gets no fault.
 
-All but the third are also proved of each `push` and `finish`. Those only ever add to the output, so a fault stays once it's there.
+All but the third are also proved of `push` and `finish`, for a stream that you finish. They only ever add to the output, so a fault stays once it's there. However you mix the two, no close comes before its open, and nothing of a finished stream affects the next.
 
 "Exactly" means by rules.stet, which writes those two sections out as definitions over your tokens, and shares no code with the filter. It could share a mistake, so proved.stet also proves these, which don't restate it:
 - If there's no fault, each kind of bracket balances, and nothing is inserted where your openers of a kind outnumber their closers.

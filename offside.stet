@@ -166,8 +166,10 @@ pub fn Filter.push<T>(
   output.items.push(:token(token))
 }
 
-// Ends the stream. It closes the open blocks, and reports whatever was left unfinished.
-pub fn Filter.finish<T>(take self, edit output: Output<T>) {
+// Ends the stream. It closes the open blocks, and reports whatever was left unfinished. The filter
+// is then as good as new, so a token that's pushed next starts another stream.
+pub fn Filter.finish<T>(edit self, edit output: Output<T>) {
+  claim @depth() == 0 and @context() == Context {}
   claim identical(original_tokens(output.items), original_tokens(old output.items))
   claim every start: Int {
     if is_nested(old output.items, start, (old self).depth()) { is_nested(output.items, start, 0) }
@@ -178,6 +180,7 @@ pub fn Filter.finish<T>(take self, edit output: Output<T>) {
 
   gap = @layout.finish(edit output.faults)
   fill(gap, edit output.items)
+  @layout = Layout.new()
 }
 
 fn fill<T>(gap: Gap, edit items: List<Item<T>>) {
