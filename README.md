@@ -51,15 +51,17 @@ The first token sets the column of the top level, which gets no open or close. A
 - **A shallower line** closes the blocks that it has left, and then gets a separator.
 - **A deeper line** continues the line above, unless a block was just introduced. Then it opens that block, and sets its column. So does a token on the same line as the one that introduced it.
 
+A line is measured against its block, and not against a continuation line above it. A block that starts in mid-line, but left of the block around it, takes that block's column. That can come up after a token or a bracket that spans lines.
+
 | A token's `Role` | What it does |
 |-|-|
 | `introduces: :block` | A block has to follow. |
 | `introduces: :optional_block` | A block may follow. If none does, nothing is inserted for it. |
 | `introduces: :continuation` | If the token ends a line, a level line after it gets no separator, as with a trailing `+`. |
-| `continues_line: true` | If the token starts a line, that line gets no separator, as with `else`. It still closes blocks. |
-| `bracket: :open(kind)` or `:close(kind)` | Nothing is inserted inside brackets, so no block starts there. The kind is any byte that's the same for an opener and its closer. |
+| `continues_line: true` | If the token starts a line, that line gets no separator, as with `else`. Its column still counts, so it can close blocks, start one or fall between two levels. |
+| `bracket: :open(kind)` or `:close(kind)` | Nothing is inserted inside brackets, so `introduces` is ignored there and on an opener, with no fault. The kind is any byte that's the same for an opener and its closer. |
 
-A role may set several fields. Leave comments and newlines out of the stream, since they'd be laid out like any token. If a token spans lines, give its Position a `last_line`. What a tab is worth is up to your lexer.
+A role may set several fields. Leave comments and newlines out of the stream, since they'd be laid out like any token. If a token spans lines, give its Position a `last_line`. Neighbors with the same line number are on one line, so if you join files, keep their numbers apart. What a tab is worth is up to your lexer.
 
 ## Faults
 The filter never fails, and its output is balanced even if there are faults, so check `output.faults` before you trust the structure. Each has a `problem` and a `position`, and prints as a message. They're in the order that they were found, which isn't always that of their lines: an unclosed bracket is only found when a bracket around it closes or the input ends.
@@ -87,7 +89,7 @@ All but the third are also proved of `push` and `finish`, for a stream that you 
 "Exactly" means by rules.stet, which writes those two sections out as definitions over your tokens, and shares no code with the filter. It could share a mistake, so proved.stet also proves these, which don't restate it:
 - If there's no fault, each kind of bracket balances, and nothing is inserted where your openers of a kind outnumber their closers.
 - If there's no fault, the last token doesn't need a block or a continuation.
-- If a line opens a block, a later line in the same column is in that block, as long as it's outside brackets and no token between them is further left.
+- If a block starts on a new line, a later line in the same column is in that block, as long as it's outside brackets and no token between them is further left.
 
 **Where the proofs stop.** They're checked for the tokens of the demos and the large test, and for a token that carries any position and role (proved.stet). The claims that the whole list's output is exact call your two functions, so they only cover functions that have no effects. Nothing is proved of your lexer's positions and roles. To rely on a claim for your own types, put one on your function that calls the package.
 

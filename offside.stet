@@ -19,8 +19,8 @@ pub data Position {
 
 // What a token means to the layout. Most tokens mean nothing, which is `Role {}`.
 pub data Role {
-  // A line that starts with this token gets no separator, as with `else` or a leading `.`. It still
-  // closes the blocks that it's shallower than.
+  // A line that starts with this token gets no separator, as with `else` or a leading `.`. Its
+  // column still counts, so it can close blocks, start one or fall between two levels.
   continues_line: Bool = false,
   introduces: Introduction = :nothing,
   // Inside brackets nothing is inserted, so columns and the two fields above are ignored.
