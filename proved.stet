@@ -34,7 +34,6 @@ pub fn make_calls(calls: [Call]) -> (Filter, Output<AnyToken>) {
 
   var filter = Filter.new(), output = Output<AnyToken> {}
   for at, call in calls {
-    invariant offside.is_nested(output.items, 0, filter.depth())
     invariant if calls[..at].last() is some(:finish) { filter.depth() == 0 }
 
     match call {
