@@ -29,6 +29,15 @@ pub fn Brackets.new() -> Brackets { Brackets {} }
 
 pub fn Brackets.depth(self) -> Size { @openers.size }
 
+// How many brackets a closer of this kind would leave open. It only searches the openers that the
+// closer would close.
+pub fn Brackets.depth_after(self, closer: BracketKind) -> Size {
+  claim result == rules.left_open(@listed(), closer).size
+
+  if not @is_open[closer] { return max(@depth() - 1, 0) }
+  @openers.find_last_where(opener => opener.kind == closer) else panic("its kind is open")
+}
+
 pub fn Brackets.open(edit self, kind: BracketKind, position: Position) {
   claim @listed() == (old self).listed() + [OpenBracket { kind, position }]
 

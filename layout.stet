@@ -13,27 +13,37 @@ pub spec fn Gap.insertion(self) -> Insertion {
   Insertion { opens: @opens, closes: @closes, separates: @separates }
 }
 
+// The column of a block or of the top level, and how many brackets it's inside.
+type Level { column: Int, nesting: Size }
+
 pub type Layout {
-  top_level: Int = 0,      // The first token sets this column.
-  blocks: List<Int> = [],  // The column of each open block, outermost first.
+  top_level: Int = 0,        // The first token sets this column.
+  blocks: List<Level> = [],  // Those that are open, outermost first.
   brackets: Brackets = Brackets.new(),
   previous: Position? = none,
-  introduced: Introduction = :nothing,  // What the previous token introduced, outside brackets.
+  introduced: Introduction = :nothing,  // What the previous token introduced, if that counts.
 }
   claim if @previous is none {
     @blocks.is_empty() and @brackets.depth() == 0 and @introduced is :nothing
   }
-  // No block is shallower than one that it's in.
-  claim every inner, column in @blocks {
-    @top_level <= column and every outer in 0..inner { @blocks[outer] <= column }
+  // No block outlasts its bracket.
+  claim every block in @blocks { block.nesting <= @brackets.depth() }
+  // No block is shallower than one that it's in, unless a bracket comes between them.
+  claim every inner, block in @blocks {
+    encloses(Level { column: @top_level, nesting: 0 }, block)
+      and every outer in 0..inner { encloses(@blocks[outer], block) }
   }
+
+spec fn encloses(outer: Level, inner: Level) -> Bool {
+  outer.nesting < inner.nesting or (outer.nesting == inner.nesting and outer.column <= inner.column)
+}
 
 // This state, as the rules see it.
 pub spec fn Layout.context(self) -> Context {
   Context {
     previous: @previous,
     introduced: @introduced,
-    levels: if @previous is none { [] } else { [@top_level] + @blocks },
+    levels: if @previous is none { [] } else { [@top_level] + @blocks.map(block => block.column) },
     brackets: @brackets.listed(),
   }
 }
@@ -50,7 +60,7 @@ pub fn Layout.advance(edit self, position: Position, role: Role, edit faults: Li
   claim faults == old faults + (old self).context().faults(Token { position, role })
 
   spec before = old self
-  spec levels = [before.top_level] + before.blocks
+  spec levels = [before.top_level] + before.blocks.map(block => block.column)
   spec is_laid_out = before.previous is not none and before.brackets.depth() == 0
   spec is_same_line = before.previous is some(last) and match last.last_line {
     some(line) => line == position.line
@@ -85,8 +95,8 @@ pub fn Layout.advance(edit self, position: Position, role: Role, edit faults: Li
     }
   }
 
-  gap = if @is_in_brackets() {
-    Gap {}
+  gap = if @is_in_brackets() and role.bracket is some(:close(kind)) {
+    @end_blocks(@brackets.depth_after(kind), edit faults)
   } else {
     @gap_before(position, role.continues_line, edit faults)
   }
@@ -98,7 +108,8 @@ pub fn Layout.advance(edit self, position: Position, role: Role, edit faults: Li
   }
 
   @previous = position
-  @introduced = if @is_in_brackets() { :nothing } else { role.introduces }
+  is_marked = role.works_in_brackets and role.introduces is :block | :optional_block
+  @introduced = if is_marked or not @is_suspended() { role.introduces } else { :nothing }
   gap
 }
 
@@ -108,12 +119,27 @@ pub fn Layout.finish(self, edit faults: List<Fault>) -> Gap {
   claim result.insertion() == @context().closing(0)
   claim faults == old faults + @context().final_faults()
 
-  @brackets.finish(edit faults)
   previous = @previous else return Gap {}
-  end_line(previous, @introduced, @blocks.size, edit faults)
+  gap = end_line(previous, @introduced, @blocks.size, edit faults)
+  @brackets.finish(edit faults)
+  gap
 }
 
 pub fn Layout.is_in_brackets(self) -> Bool { @brackets.depth() > 0 }
+
+// Whether the innermost bracket has no block open, so that columns are ignored.
+fn Layout.is_suspended(self) -> Bool { @level(@blocks.size).nesting < @brackets.depth() }
+
+// Ends the blocks that are inside more than this many brackets.
+fn Layout.end_blocks(edit self, nesting: Size, edit faults: List<Fault>) -> Gap {
+  previous = @previous else return Gap {}
+  var depth = @blocks.size
+  while depth > 0 and @level(depth).nesting > nesting { depth -= 1 }
+
+  closed = @blocks.size - depth
+  @blocks.truncate(depth)
+  end_line(previous, @introduced, closed, edit faults)
+}
 
 fn Layout.gap_before(
   edit self,
@@ -126,45 +152,65 @@ fn Layout.gap_before(
     return Gap {}
   }
 
-  level = @level(@blocks.size)
-  if not starts_line(previous, position) or position.column > level {
-    if @introduced is :nothing | :continuation { return Gap {} }
+  if @is_suspended() { return @open_introduced(position.column) }
 
+  level = @level(@blocks.size).column
+  if not starts_line(previous, position) or position.column > level {
     // What follows a token or a bracket that spans lines can be in any column, but no block may be
     // shallower than the one that it's in.
-    @blocks.push(max(position.column, level))
-    return Gap { opens: true }
+    return @open_introduced(max(position.column, level))
   }
 
   closed = @close_blocks(position.column)
+
+  // The line has left all of its bracket's blocks, so it isn't a line of any.
+  if @is_suspended() { return end_line(previous, @introduced, closed, edit faults) }
+
   is_carried_over = @introduced is :continuation and closed == 0
   gap = if is_carried_over { Gap {} } else { end_line(previous, @introduced, closed, edit faults) }
   @check_level(position, edit faults)
   Gap { ..gap, separates: not is_carried_over and not continues_line }
 }
 
-// The column of the open block at this depth, where 0 is the top level.
-fn Layout.level(self, depth: Size) -> Int {
-  require depth <= @blocks.size
-
-  if depth == 0 { @top_level } else { @blocks[depth - 1] }
+// Opens a block in this column, if one was just introduced.
+fn Layout.open_introduced(edit self, column: Int) -> Gap {
+  if @introduced is :nothing | :continuation { return Gap {} }
+  @blocks.push(Level { column, nesting: @brackets.depth() })
+  Gap { opens: true }
 }
 
-// Closes the blocks that a line in this column has left, and returns how many there were. A line
-// stays in a block as long as it's deeper than the block around that one. Each pass of the loop
-// closes a block, which is what keeps the whole filter linear.
+// The open block at this depth, where 0 is the top level.
+fn Layout.level(self, depth: Size) -> Level {
+  require depth <= @blocks.size
+
+  if depth == 0 { Level { column: @top_level, nesting: 0 } } else { @blocks[depth - 1] }
+}
+
+// Closes the blocks that a line in this column has left, and returns how many there were. Each pass
+// of the loop closes a block, as in end_blocks, which is what keeps the whole filter linear.
 fn Layout.close_blocks(edit self, column: Int) -> Size {
   var depth = @blocks.size
-  while depth > 0 and column <= @level(depth - 1) { depth -= 1 }
+  while depth > 0 and @has_left(depth, column) { depth -= 1 }
 
   closed = @blocks.size - depth
   @blocks.truncate(depth)
   closed
 }
 
+// A line stays in a block as long as it's deeper than the block around that one. It leaves a
+// bracket's outermost block by starting left of it, and never leaves one outside its bracket.
+fn Layout.has_left(self, depth: Size, column: Int) -> Bool {
+  require 0 < depth <= @blocks.size
+
+  block = @level(depth)
+  around = @level(depth - 1)
+  if block.nesting < @brackets.depth() { return false }
+  if around.nesting < block.nesting { column < block.column } else { column <= around.column }
+}
+
 // Reports a line that's shallower than the block that it has ended up in.
 fn Layout.check_level(edit self, position: Position, edit faults: List<Fault>) {
-  if position.column >= @level(@blocks.size) { return }
+  if position.column >= @level(@blocks.size).column { return }
 
   if @blocks.is_empty() {
     faults.push(Fault { problem: :left_of_top_level, position })

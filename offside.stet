@@ -23,8 +23,12 @@ pub data Role {
   // column still counts, so it can close blocks, start one or fall between two levels.
   continues_line: Bool = false,
   introduces: Introduction = :nothing,
-  // Inside brackets nothing is inserted, so columns and the two fields above are ignored.
+  // A bracket suspends the layout. While it has no block of its own open, columns and the two
+  // fields above are ignored. It acts before the same token's introduction.
   bracket: Bracket? = none,
+  // The block that this token introduces starts even where a bracket has suspended the layout, as
+  // a callback's does. It does nothing on a token that introduces no block.
+  works_in_brackets: Bool = false,
 }
 
 pub type Bracket = open(BracketKind) | close(BracketKind)

@@ -1,23 +1,24 @@
 // Compares the package with a slow model on any stream at all. The model shares no code with it,
-// and works in two passes: first the brackets, and then the columns of what's outside them.
+// and works in two passes: first the brackets, and then the columns, with a separate list of levels
+// for the top level and for each open bracket.
 import offside { Bracket, Fault, Filter, Introduction, Item, Output, Position, Role }
 
 data Token { position: Position, role: Role }
 
 // What the first pass finds at a token, or at the end of the input.
 data Bracketing {
-  is_inside: Bool,  // Whether a bracket is open just before it.
+  still_open: Size,  // How many brackets are open just after it.
   faults: List<Fault>,
 }
 
 fn bracketed(tokens: [Token]) -> List<Bracketing> {
   var found = List<Bracketing>(), openers = List<Token>()
   for token in tokens {
-    is_inside = not openers.is_empty()
-    found.push(Bracketing { is_inside, faults: match_bracket(token, edit openers) })
+    faults = match_bracket(token, edit openers)
+    found.push(Bracketing { still_open: openers.size, faults })
   }
 
-  found + [Bracketing { is_inside: not openers.is_empty(), faults: unclosed(openers) }]
+  found + [Bracketing { still_open: 0, faults: unclosed(openers) }]
 }
 
 fn match_bracket(token: Token, edit openers: List<Token>) -> List<Fault> {
@@ -54,26 +55,61 @@ fn model(tokens: [Token]) -> Output<Token> {
   var output = Output<Token> {}
   first = tokens.first() else return output
   brackets = bracketed(tokens)
-  var levels: List<Int> = [first.position.column]
+  var scopes: List<List<Int>> = [[first.position.column]]
+  var last = first
   for at, token in tokens {
-    if at > 0 and not brackets[at].is_inside {
-      between(tokens[at - 1], token, edit levels, edit output)
+    if scopes.size > 1 and token.role.bracket is some(:close(_)) {
+      ended = scopes.split_off(brackets[at].still_open + 1)
+      end_blocks(last, ended.sum(levels => levels.size), edit output)
+    } else if scopes.size > 1 {
+      in_bracket(last, token, edit scopes[scopes.size - 1], edit output)
+    } else if at > 0 {
+      between(last, token, edit scopes[0], edit output)
     }
 
     output.items.push(:token(token))
     output.faults.extend(brackets[at].faults)
+    if token.role.bracket is some(:open(_)) { scopes.push([]) }
+    last = if scopes[scopes.size - 1].is_empty() { where_suspended(token) } else { token }
   }
 
+  end_blocks(last, scopes.sum(levels => levels.size) - 1, edit output)
   output.faults.extend(brackets[tokens.size].faults)
-  if not brackets[tokens.size].is_inside { leave(tokens[tokens.size - 1], true, edit output) }
-  for _ in 1..levels.size { output.items.push(:close) }
   output
+}
+
+// What a token amounts to in a bracket that has no block open.
+fn where_suspended(token: Token) -> Token {
+  counts = token.role.works_in_brackets and token.role.introduces is not :continuation
+  if counts { token } else { Token { ..token, role: Role {} } }
+}
+
+fn end_blocks(last: Token, count: Int, edit output: Output<Token>) {
+  leave(last, true, edit output)
+  for _ in 0..count { output.items.push(:close) }
+}
+
+fn is_on_one_line(last: Token, next: Token) -> Bool {
+  next.position.line == (last.position.last_line else last.position.line)
+}
+
+fn in_bracket(last: Token, next: Token, edit levels: List<Int>, edit output: Output<Token>) {
+  if levels.is_empty() {
+    if last.role.introduces is :block | :optional_block {
+      output.items.push(:open)
+      levels.push(next.position.column)
+    }
+  } else if not is_on_one_line(last, next) and next.position.column < levels[0] {
+    end_blocks(last, levels.size, edit output)
+    levels.clear()
+  } else {
+    between(last, next, edit levels, edit output)
+  }
 }
 
 fn between(last: Token, next: Token, edit levels: List<Int>, edit output: Output<Token>) {
   column = next.position.column
-  is_same_line = next.position.line == (last.position.last_line else last.position.line)
-  if is_same_line or levels.all(level => level < column) {
+  if is_on_one_line(last, next) or levels.all(level => level < column) {
     if last.role.introduces is :block | :optional_block {
       output.items.push(:open)
       levels.push((levels + [column]).max() else panic("it isn't empty"))
@@ -120,6 +156,15 @@ type Step =
   | block(Column)
   | line(Column)
   | bracket(Place, Bool, Few, Introduction)
+  | any_role(Place, Marks, Bool, Introduction, Side?)
+  | callback(Place, Few)
+
+data Marks { works_in_brackets: Bool }
+data Side { opens: Bool, kind: Few }
+
+fn Side.bracket(self) -> Bracket {
+  if @opens { :open(u8(@kind)) } else { :close(u8(@kind)) }
+}
 
 data Place { lines_down: Few, column: Column, spans_lines: Bool }
 
@@ -131,10 +176,19 @@ fn crowded(steps: [Step]) -> List<Token> {
       :block(column) =>
         (Place { lines_down: 1, column, spans_lines: false }, Role { introduces: :block })
       :line(column) => (Place { lines_down: 1, column, spans_lines: false }, Role {})
-      :bracket(at, opens, kind, introduces) => {
-        bracket: Bracket = if opens { :open(u8(kind)) } else { :close(u8(kind)) }
-        (at, Role { bracket, introduces })
-      }
+      :bracket(at, opens, kind, introduces) =>
+        (at, Role { bracket: Side { opens, kind }.bracket(), introduces })
+      :any_role(at, marks, continues_line, introduces, side) => (
+        at,
+        Role {
+          continues_line,
+          introduces,
+          bracket: side.map(each => each.bracket()),
+          works_in_brackets: marks.works_in_brackets,
+        },
+      )
+      :callback(at, kind) =>
+        (at, Role { bracket: :open(u8(kind)), introduces: :block, works_in_brackets: true })
     }
 
     line += place.lines_down
@@ -182,4 +236,20 @@ test "it agrees with the model on every five brackets of three kinds" {
   }
 
   each_stream(choices, 5, steps => expect_agreement(crowded(steps)))
+}
+
+test "it agrees with the model on every four tokens in a bracket's block" {
+  place = Place { lines_down: 1, column: 1, spans_lines: false }
+  var choices: List<Step> = [
+    :callback(place, 1),
+    :bracket(place, true, 1, :nothing),
+    :bracket(place, false, 0, :nothing),
+    :bracket(place, false, 1, :block),
+    :word(place, false, :continuation),
+    :any_role(place, Marks { works_in_brackets: true }, false, :optional_block, none),
+  ]
+
+  for column in 0..4 { choices.append([:block(column), :line(column)]) }
+  start: List<Step> = [:callback(place, 0), :block(1)]
+  each_stream(choices, 4, steps => expect_agreement(crowded(start + steps)))
 }

@@ -1,0 +1,131 @@
+// Blocks inside brackets. Here a token is a word or a single sign, and positions count from 1.
+import offside { Filter, Output, Position, Role }
+import ./sample { Word, describe }
+
+const letters = ascii_set_where(byte => byte.is_letter())
+
+fn lex(source: Str) -> List<Word> {
+  var found = List<Word>()
+  for index, line in source.lines() {
+    var start = line.skip(0, " ")
+    while start < line.size {
+      end = max(line.skip(start, letters), start + 1)
+      position = Position { line: index + 1, column: start + 1 }
+      found.push(Word { text: line[start..end], position })
+      start = line.skip(end, " ")
+    }
+  }
+
+  found
+}
+
+fn role_of(word: Word) -> Role {
+  match word.text {
+    "do" => Role { introduces: :block, works_in_brackets: true }
+    "with" => Role { introduces: :optional_block, works_in_brackets: true }
+    ":" => Role { introduces: :block }
+    "+" => Role { introduces: :continuation }
+    "else" => Role { continues_line: true }
+    "(" => Role { bracket: :open('(') }
+    ")" => Role { bracket: :close('(') }
+    "[" => Role { bracket: :open('[') }
+    "]" => Role { bracket: :close('[') }
+    `{` => Role { bracket: :open('{'), introduces: :optional_block, works_in_brackets: true }
+    `}` => Role { bracket: :close('{') }
+    else => Role {}
+  }
+}
+
+// Lays the source out as a whole list, and expects the same a token at a time.
+fn layout_by(source: Str, role: fn(Word) -> Role) -> Text {
+  whole = offside.insert_blocks(lex(source), word => word.position, role)
+  var filter = Filter.new(), output = Output<Word> {}
+  for word in lex(source) {
+    filter.push(word, word.position, role(word), edit output)
+    expect output.items.last() == offside.Item.token(word)
+  }
+
+  filter.finish(edit output)
+  expect output == whole
+  describe(whole)
+}
+
+fn layout(source: Str) -> Text { layout_by(source, role_of) }
+
+const callback = "each(xs, do\n  a\n  if b:\n    c\n  else:\n    d\n  )\ne"
+
+test "a callback's body is laid out" {
+  expect layout(callback) == "each ( xs , do < a ; if b : < c > else : < d > > ) ; e"
+}
+
+test "without the mark, a callback's lines run together" {
+  expect layout_by(callback, word => Role { ..role_of(word), works_in_brackets: false })
+    == "each ( xs , do a if b : c else : d ) ; e"
+}
+
+test "the mark does nothing on a token that introduces no block" {
+  expect layout_by("f(a +)\n(b +\nc)", word => Role { ..role_of(word), works_in_brackets: true })
+    == "f ( a + ) ; ( b + c )"
+}
+
+test "a block may be left of the one around its bracket, and a shallower line ends it" {
+  expect layout("if p:\n    f(do\n  a\n  b\nc\nd)\n    e")
+    == "if p : < f ( do < a ; b > c d ) ; e >"
+}
+
+test "once a line has ended a bracket's blocks, only a marked introducer starts another" {
+  expect layout("f(do a: b\n c: d\n do\ne\ng)") == "f ( do < a : < b > > c : d do < e ; g > )"
+}
+
+test "a line can fall between two of a bracket's levels, and a closer can't" {
+  expect layout("f(do\n  a:\n      b\n    c\n   )")
+    == "f ( do < a : < b ; c > > ) ! between_levels 4:5"
+}
+
+test "a bracket in a block suspends the layout until it closes or has a block of its own" {
+  expect layout("f(do\n  g(a:\nb) c\n  h(do\nd\ne)\n  i)")
+    == "f ( do < g ( a : b ) c ; h ( do < d ; e > ) ; i > )"
+}
+
+test "a marked opener starts a block just inside itself" {
+  expect layout("x \{\n  a\n  b\n} \{}\ndo c, d") == `x { < a ; b > } { } ; do < c , d >`
+}
+
+test "a closer's introduction counts or not by the bracket that it returns to" {
+  introducing = Role { bracket: :close('['), introduces: :block }
+  expect layout_by("([] a do [] b)", word => if word.text == "]" {
+    introducing
+  } else {
+    role_of(word)
+  }) == "( [ ] a do < [ ] < b > > )"
+}
+
+test "each ending reports the block or the continuation that it cuts off" {
+  expect layout("f(do)") == "f ( do < > ) ! missing_block 1:3"
+  expect layout("f(with)") == "f ( with )"
+  expect layout("f(do a +)") == "f ( do < a + > ) ! missing_continuation 1:8"
+  expect layout("f(do do\nb)") == "f ( do < do < > > b ) ! missing_block 1:6"
+  expect layout("f(do with\nb)") == "f ( do < with > b )"
+  expect layout("f(do a +\nb)") == "f ( do < a + > b ) ! missing_continuation 1:8"
+  expect layout("f(with") == "f ( with ! unclosed_bracket 1:2"
+  expect layout("f(do a +") == "f ( do < a + > ! missing_continuation 1:8 ! unclosed_bracket 1:2"
+  expect layout("f(do]") == "f ( do < > ] ! missing_block 1:3 ! 1:2 closed by 1:5"
+}
+
+test "a broken bracket's blocks close before it ends" {
+  expect layout("f(do a [do b)\ng(do c]\nh(do")
+    == "f ( do < a [ do < b > > ) ; g ( do < c > ] ; h ( do < >"
+      + " ! unclosed_bracket 1:8 ! 2:2 closed by 2:7 ! missing_block 3:3 ! unclosed_bracket 3:2"
+
+  expect layout("f(do a [b +)") == "f ( do < a [ b + > ) ! unclosed_bracket 1:8"
+}
+
+test "the count of open blocks includes those in brackets" {
+  var filter = Filter.new(), output = Output<Word> {}, depths = List<Int>()
+  for word in lex("do f(do a: b) c") {
+    filter.push(word, word.position, role_of(word), edit output)
+    depths.push(filter.depth())
+  }
+
+  expect depths == [0, 1, 1, 1, 2, 2, 3, 1, 1]
+}
