@@ -97,6 +97,8 @@ pub fn Layout.advance(edit self, position: Position, role: Role, edit faults: Li
 
   gap = if @is_in_brackets() and role.bracket is some(:close(kind)) {
     @end_blocks(@brackets.depth_after(kind), edit faults)
+  } else if @is_in_brackets() and role.is_divider {
+    @end_blocks(@brackets.depth() - 1, edit faults)
   } else {
     @gap_before(position, role.continues_line, edit faults)
   }

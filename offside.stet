@@ -29,6 +29,9 @@ pub data Role {
   // The block that this token introduces starts even where a bracket has suspended the layout, as
   // a callback's does. It does nothing on a token that introduces no block.
   works_in_brackets: Bool = false,
+  // The blocks of the innermost open bracket end before this token, as before the comma between
+  // arguments. It does nothing outside brackets.
+  is_divider: Bool = false,
 }
 
 pub type Bracket = open(BracketKind) | close(BracketKind)

@@ -24,6 +24,7 @@ fn role_of(word: Word) -> Role {
     "do" => Role { introduces: :block, works_in_brackets: true }
     "with" => Role { introduces: :optional_block, works_in_brackets: true }
     ":" => Role { introduces: :block }
+    "," => Role { is_divider: true }
     "+" => Role { introduces: :continuation }
     "else" => Role { continues_line: true }
     "(" => Role { bracket: :open('(') }
@@ -128,4 +129,38 @@ test "the count of open blocks includes those in brackets" {
   }
 
   expect depths == [0, 1, 1, 1, 2, 2, 3, 1, 1]
+}
+
+test "a divider ends all the blocks of the innermost bracket, and no others" {
+  expect layout("f(do a: b, k: v, do g(x,\ny) z)")
+    == "f ( do < a : < b > > , k : v , do < g ( x , y ) z > )"
+}
+
+test "a divider reports the block or the continuation that it cuts off" {
+  expect layout("f(do, with, do a +)")
+    == "f ( do < > , with , do < a + > ) ! missing_block 1:3 ! missing_continuation 1:18"
+
+  expect layout("f(do a +, b +, c)") == "f ( do < a + > , b + , c ) ! missing_continuation 1:8"
+}
+
+test "in brackets, a divider's or a closer's column doesn't matter" {
+  start = "f(do\n  a:\n      b\n" + " ".repeat(each(0..9))
+  expect layout(start + ", c)") == "f ( do < a : < b > > , c )"
+  expect layout(start + ") c") == "f ( do < a : < b > > ) c"
+}
+
+test "outside brackets, a divider is laid out like any token" {
+  expect layout("do\n  , a\n  , b\n ,") == "do < , a ; , b ; , > ! between_levels 4:2"
+}
+
+fn with_divider(word: Word, divider: Str) -> Role {
+  Role { ..role_of(word), is_divider: word.text == divider }
+}
+
+test "a divider acts before its own bracket does" {
+  expect layout_by("(do a [do b] c)", word => with_divider(word, "["))
+    == "( do < a > [ do < b > ] c )"
+
+  expect layout_by("(do a [do b] c)", word => with_divider(word, "]"))
+    == "( do < a [ do < b > ] c > )"
 }

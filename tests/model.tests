@@ -61,6 +61,9 @@ fn model(tokens: [Token]) -> Output<Token> {
     if scopes.size > 1 and token.role.bracket is some(:close(_)) {
       ended = scopes.split_off(brackets[at].still_open + 1)
       end_blocks(last, ended.sum(levels => levels.size), edit output)
+    } else if scopes.size > 1 and token.role.is_divider {
+      end_blocks(last, scopes[scopes.size - 1].size, edit output)
+      scopes[scopes.size - 1].clear()
     } else if scopes.size > 1 {
       in_bracket(last, token, edit scopes[scopes.size - 1], edit output)
     } else if at > 0 {
@@ -159,7 +162,7 @@ type Step =
   | any_role(Place, Marks, Bool, Introduction, Side?)
   | callback(Place, Few)
 
-data Marks { works_in_brackets: Bool }
+data Marks { works_in_brackets: Bool = false, is_divider: Bool = false }
 data Side { opens: Bool, kind: Few }
 
 fn Side.bracket(self) -> Bracket {
@@ -185,6 +188,7 @@ fn crowded(steps: [Step]) -> List<Token> {
           introduces,
           bracket: side.map(each => each.bracket()),
           works_in_brackets: marks.works_in_brackets,
+          is_divider: marks.is_divider,
         },
       )
       :callback(at, kind) =>
@@ -247,6 +251,7 @@ test "it agrees with the model on every four tokens in a bracket's block" {
     :bracket(place, false, 1, :block),
     :word(place, false, :continuation),
     :any_role(place, Marks { works_in_brackets: true }, false, :optional_block, none),
+    :any_role(place, Marks { is_divider: true }, false, :nothing, none),
   ]
 
   for column in 0..4 { choices.append([:block(column), :line(column)]) }
