@@ -22,12 +22,18 @@ type Shape =
   | pairs_in_a_deep_nest
   | one_closer_for_a_deep_nest
   | unclosed_brackets
+  | nested_callbacks
+  | dividers_in_a_deep_nest_of_callbacks
+  | shallow_lines_in_a_deep_nest_of_callbacks
+  | one_closer_for_a_deep_nest_of_callbacks
+  | one_divider_for_a_staircase
 
 // Each token is a number, and has a line to itself.
 fn Shape.position(self, line: Int, size: Int) -> Position {
   half = size / 2
   column = match self {
-    :staircase => line
+    :staircase | :one_divider_for_a_staircase => line
+    :shallow_lines_in_a_deep_nest_of_callbacks => if line < half { 0 } else { -line }
     :stray_lines_at_the_foot_of_a_staircase => if line < half { 2 * line } else { 2 * half - 3 }
     :short_blocks_at_the_foot_of_a_staircase => if line < half { line } else { half + line % 2 }
     else => 0
@@ -38,6 +44,9 @@ fn Shape.position(self, line: Int, size: Int) -> Position {
 
 fn Shape.role(self, line: Int, size: Int) -> Role {
   opener = Role { bracket: :open('(') }
+  marked = Role { introduces: :optional_block, works_in_brackets: true }
+  callback = Role { ..marked, bracket: :open('(') }
+  divider = Role { ..marked, is_divider: true }
   is_first_half = line < size / 2
   match self {
     :flat => Role {}
@@ -47,6 +56,27 @@ fn Shape.role(self, line: Int, size: Int) -> Role {
     :pairs_in_a_deep_nest => if is_first_half { opener } else { square(line % 2 == 0) }
     :one_closer_for_a_deep_nest => if 0 < line < size - 1 { opener } else { square(line == 0) }
     :unclosed_brackets => opener
+    :nested_callbacks => if is_first_half { callback } else { Role { bracket: :close('(') } }
+    :dividers_in_a_deep_nest_of_callbacks => if is_first_half {
+      callback
+    } else if line % 2 == 0 {
+      marked
+    } else {
+      divider
+    }
+    :shallow_lines_in_a_deep_nest_of_callbacks => if is_first_half { callback } else { marked }
+    :one_closer_for_a_deep_nest_of_callbacks => if 0 < line < size - 1 {
+      callback
+    } else {
+      square(line == 0)
+    }
+    :one_divider_for_a_staircase => if line == 0 {
+      opener
+    } else if line < size - 1 {
+      marked
+    } else {
+      divider
+    }
   }
 }
 
@@ -75,6 +105,18 @@ fn Shape.expected(self, size: Int) -> Counts {
     :closers_of_the_wrong_kind | :pairs_in_a_deep_nest => Counts { faults: half }
     :one_closer_for_a_deep_nest => Counts { faults: size - 2 }
     :unclosed_brackets => Counts { faults: size }
+    :nested_callbacks => Counts { opens: half - 1, closes: half - 1 }
+    :dividers_in_a_deep_nest_of_callbacks | :shallow_lines_in_a_deep_nest_of_callbacks => Counts {
+      opens: half - 1 + half / 2,
+      closes: half - 1 + half / 2,
+      faults: half,
+    }
+    :one_closer_for_a_deep_nest_of_callbacks => Counts {
+      opens: size - 3,
+      closes: size - 3,
+      faults: size - 2,
+    }
+    :one_divider_for_a_staircase => Counts { opens: size - 3, closes: size - 3, faults: 1 }
   }
 }
 

@@ -3,6 +3,7 @@
 import ./sample { layout }
 
 type Shift = Int where 1 <= it <= 4
+type Column = Int where 0 <= it <= 12
 
 type Statement =
   | simple
@@ -10,11 +11,15 @@ type Statement =
   | chained
   | carried
   | call(List<Shift>)
+  | callbacks(List<Callback>, Body, Column)
   | block(Shift, Body)
   | inline_block(Body)
   | branches(Shift, Body, Shift, Body)
 
 data Body { first: Statement, rest: List<Statement> }
+
+// An argument whose body is in any column. A divider follows it, or else a line further left.
+data Callback { column: Column, body: Body, divider: Column? }
 
 // The text of a program, which starts in mid-line, and the items that it should give.
 data Written { source: Text, items: Text }
@@ -37,6 +42,23 @@ fn write_block(word: Str, body: Body, column: Int) -> Written {
   Written { source: "{word}{new_line(column)}{inner.source}", items: "{word} < {inner.items} >" }
 }
 
+// The last argument's body starts in mid-line, and the closer ends it.
+fn write_call(callbacks: [Callback], last: Body, closer: Column) -> Written {
+  var written = Written { source: "a (", items: "a (" }
+  for callback in callbacks {
+    argument = write_block("fn", callback.body, callback.column + 1)
+    (column, next) = if callback.divider is some(at) { (at, ",") } else { (callback.column, "b") }
+    written.source.add(" {argument.source}{new_line(column)}{next}")
+    written.items.add(" {argument.items} {next}")
+  }
+
+  inner = write_body(last, 3)
+  Written {
+    source: "{written.source}\nfn {inner.source}{new_line(closer)})",
+    items: "{written.items} fn < {inner.items} > )",
+  }
+}
+
 fn write(statement: Statement, column: Int) -> Written {
   match statement {
     :simple => Written { source: "a b", items: "a b" }
@@ -47,6 +69,7 @@ fn write(statement: Statement, column: Int) -> Written {
       source: "a ({columns.map(at => new_line(at) + "[ do ]").join("")}\n) b",
       items: "a ({" [ do ]".repeat(columns.size)} ) b",
     }
+    :callbacks(callbacks, last, closer) => write_call(callbacks, last, closer)
     :block(shift, body) => write_block("do", body, column + shift)
     :inline_block(body) => {
       inner = write_body(body, column + 3)

@@ -23,6 +23,8 @@ pub fn role_of(word: Word) -> Role {
   match word.text {
     "do" => Role { introduces: :block }
     "note" => Role { introduces: :optional_block }
+    "fn" => Role { introduces: :block, works_in_brackets: true }
+    "," => Role { is_divider: true }
     "+" => Role { introduces: :continuation }
     "." => Role { continues_line: true }
     "else" => Role { continues_line: true, introduces: :block }
