@@ -34,8 +34,11 @@ pub fn Brackets.depth(self) -> Size { @openers.size }
 pub fn Brackets.depth_after(self, closer: BracketKind) -> Size {
   claim result == rules.left_open(@listed(), closer).size
 
-  if not @is_open[closer] { return max(@depth() - 1, 0) }
-  @openers.find_last_where(opener => opener.kind == closer) else panic("its kind is open")
+  if @is_open[closer] and @openers.find_last_where(opener => opener.kind == closer) is some(at) {
+    return at
+  }
+
+  max(@depth() - 1, 0)
 }
 
 pub fn Brackets.open(edit self, kind: BracketKind, position: Position) {

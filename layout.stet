@@ -2,7 +2,7 @@
 
 import ./brackets { Brackets }
 import ./offside { Fault, Introduction, Position, Role }
-import ./rules { Context, Insertion, Token }
+import ./rules { Context, Insertion, OpenLevel, Token }
 
 // What's inserted between two tokens, in this order. An empty block is an open and a close.
 pub data Gap { opens: Bool = false, closes: Int = 0, separates: Bool = false } where closes >= 0
@@ -43,9 +43,14 @@ pub spec fn Layout.context(self) -> Context {
   Context {
     previous: @previous,
     introduced: @introduced,
-    levels: if @previous is none { [] } else { [@top_level] + @blocks.map(block => block.column) },
+    levels: if @previous is none { [] } else { @levels() },
     brackets: @brackets.listed(),
   }
+}
+
+spec fn Layout.levels(self) -> [OpenLevel] {
+  [OpenLevel { column: @top_level, nesting: 0 }]
+    + @blocks.map(block => OpenLevel { column: block.column, nesting: block.nesting })
 }
 
 pub fn Layout.new() -> Layout { Layout {} }
@@ -60,36 +65,55 @@ pub fn Layout.advance(edit self, position: Position, role: Role, edit faults: Li
   claim faults == old faults + (old self).context().faults(Token { position, role })
 
   spec before = old self
-  spec levels = [before.top_level] + before.blocks.map(block => block.column)
-  spec is_laid_out = before.previous is not none and before.brackets.depth() == 0
+  spec levels = before.levels()
+  spec nesting = before.brackets.depth()
+  spec is_ending = nesting > 0 and (role.is_divider or role.bracket is some(:close(_)))
+  spec is_left_of_bracket = nesting > 0 and every level in levels {
+    if level.nesting == nesting { position.column < level.column }
+  }
+
+  spec is_laid_out = before.previous is not none and not is_ending
   spec is_same_line = before.previous is some(last) and match last.last_line {
     some(line) => line == position.line
     none => last.line == position.line
   }
 
-  spec is_deeper = every level in levels { level < position.column }
+  spec is_deeper = every level in levels {
+    level.nesting < nesting or level.column < position.column
+  }
 
-  // Nothing goes before the first token, or inside brackets.
-  claim if not is_laid_out { result == Gap {} }
+  spec is_line = is_laid_out and not is_same_line and not is_deeper and not is_left_of_bracket
 
-  // In mid-line or on a deeper line, all that can happen is that an introduced block opens.
+  // Nothing goes before the first token.
+  claim if before.previous is none { result == Gap {} }
+
+  // In brackets, a closer, a divider or a line left of the bracket's blocks gets no separator, and
+  // leaves none of those blocks open.
+  claim if is_ending or (is_left_of_bracket and not is_same_line and not is_deeper) {
+    not result.separates and every block in @blocks { block.nesting < nesting }
+  }
+
+  // In mid-line, on a deeper line or in a bracket with no block, all that can happen is that an
+  // introduced block opens.
   claim if is_laid_out and (is_same_line or is_deeper) {
     result == Gap { opens: before.introduced is :block | :optional_block }
   }
 
-  // Any other line leaves each block that's inside a level that the line isn't deeper than. It gets
-  // a separator unless it's a continuation.
-  claim if is_laid_out and not is_same_line and not is_deeper {
-    every at in 0..before.depth() { (at < @depth()) == (levels[at] < position.column) }
+  // Any other line leaves each block that's inside a level of its own bracket that the line isn't
+  // deeper than. It gets a separator unless it's a continuation.
+  claim if is_line {
+    every at in 0..before.depth() {
+      (at < @depth()) == (levels[at].nesting < nesting or levels[at].column < position.column)
+    }
   }
 
-  claim if is_laid_out and not is_same_line and not is_deeper {
+  claim if is_line {
     result.separates
       == not (role.continues_line or (before.introduced is :continuation and result.closes == 0))
   }
 
   // A line whose place had to be guessed never goes unreported.
-  claim if is_laid_out and not is_same_line and not is_deeper and not levels.has(position.column) {
+  claim if is_line and not levels.has(OpenLevel { column: position.column, nesting }) {
     any fault in faults {
       fault.position == position and fault.problem is :between_levels | :left_of_top_level
     }
@@ -127,7 +151,12 @@ pub fn Layout.finish(self, edit faults: List<Fault>) -> Gap {
   gap
 }
 
-pub fn Layout.is_in_brackets(self) -> Bool { @brackets.depth() > 0 }
+// Whether there's a bracket open, and no block in any bracket, either open or just introduced.
+pub spec fn Layout.is_in_plain_brackets(self) -> Bool {
+  @is_in_brackets() and @introduced is :nothing and every block in @blocks { block.nesting == 0 }
+}
+
+fn Layout.is_in_brackets(self) -> Bool { @brackets.depth() > 0 }
 
 // Whether the innermost bracket has no block open, so that columns are ignored.
 fn Layout.is_suspended(self) -> Bool { @level(@blocks.size).nesting < @brackets.depth() }
@@ -154,13 +183,15 @@ fn Layout.gap_before(
     return Gap {}
   }
 
-  if @is_suspended() { return @open_introduced(position.column) }
-
   level = @level(@blocks.size).column
-  if not starts_line(previous, position) or position.column > level {
+  if @is_suspended() or not starts_line(previous, position) or position.column > level {
+    if @introduced is :nothing | :continuation { return Gap {} }
+
     // What follows a token or a bracket that spans lines can be in any column, but no block may be
-    // shallower than the one that it's in.
-    return @open_introduced(max(position.column, level))
+    // shallower than the one that it's in, unless it's the outermost in its bracket.
+    column = if @is_suspended() { position.column } else { max(position.column, level) }
+    @blocks.push(Level { column, nesting: @brackets.depth() })
+    return Gap { opens: true }
   }
 
   closed = @close_blocks(position.column)
@@ -172,13 +203,6 @@ fn Layout.gap_before(
   gap = if is_carried_over { Gap {} } else { end_line(previous, @introduced, closed, edit faults) }
   @check_level(position, edit faults)
   Gap { ..gap, separates: not is_carried_over and not continues_line }
-}
-
-// Opens a block in this column, if one was just introduced.
-fn Layout.open_introduced(edit self, column: Int) -> Gap {
-  if @introduced is :nothing | :continuation { return Gap {} }
-  @blocks.push(Level { column, nesting: @brackets.depth() })
-  Gap { opens: true }
 }
 
 // The open block at this depth, where 0 is the top level.

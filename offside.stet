@@ -158,7 +158,7 @@ pub fn Filter.push<T>(
     }
   }
 
-  claim if (old @layout).is_in_brackets() { output.items.size == old output.items.size + 1 }
+  claim if (old @layout).is_in_plain_brackets() { output.items.size == old output.items.size + 1 }
 
   // It follows the rules, and only ever adds to the output.
   spec before = (old self).context()

@@ -1,6 +1,6 @@
 // This file is only here for its proofs, and the package's users can't import it.
 import ./offside { Bracket, BracketKind, Filter, Item, Output, Position, Role }
-import ./rules { OpenBracket, Token }
+import ./rules { Context, OpenBracket, OpenLevel, Token }
 
 pub data AnyToken { id: Int, position: Position, role: Role }
 
@@ -47,14 +47,17 @@ pub fn make_calls(calls: [Call]) -> (Filter, Output<AnyToken>) {
 
 // A caller who's told of no fault can trust the output.
 pub fn insert_trusted_blocks(take tokens: List<AnyToken>) -> Output<AnyToken> {
-  // Each kind of bracket balances, and nothing is inserted between an opener and its closer.
+  spec is_marked = has_mark(described(old tokens))
+
+  // Each kind of bracket balances. Unless a token is marked to work in brackets, nothing is
+  // inserted between an opener and its closer.
   claim if result.faults.is_empty() {
     every kind: BracketKind {
-      keeps_brackets(result.items, kind) and surplus(result.items, kind) == 0
+      keeps_brackets(result.items, kind, is_marked) and surplus(result.items, kind) == 0
     }
   } by {
     prove every kind: BracketKind {
-      keeps_brackets(result.items, kind) and surplus(result.items, kind) == 0
+      keeps_brackets(result.items, kind, is_marked) and surplus(result.items, kind) == 0
     } by {
       whole_output_keeps_brackets(old tokens, kind)
     }
@@ -68,40 +71,50 @@ pub fn insert_trusted_blocks(take tokens: List<AnyToken>) -> Output<AnyToken> {
   insert_any_blocks(tokens)
 }
 
+spec fn has_mark(tokens: [Token]) -> Bool { tokens.any(token => token.role.works_in_brackets) }
+
 // How many more openers than closers of this kind there are.
 spec fn surplus(items: [Item<AnyToken>], kind: BracketKind) -> Int {
   items.count(item => item is :token(token) and token.role.bracket == Bracket.open(kind))
     - items.count(item => item is :token(token) and token.role.bracket == Bracket.close(kind))
 }
 
-// Whether closers never outnumber openers, and an item is only inserted where they're even.
-spec fn keeps_brackets(items: [Item<AnyToken>], kind: BracketKind) -> Bool {
+// Whether closers never outnumber openers, and an item is only inserted where they're even, unless
+// the stream has a mark.
+spec fn keeps_brackets(items: [Item<AnyToken>], kind: BracketKind, is_marked: Bool) -> Bool {
   last = items.last() else return true
-  keeps_brackets(items[..items.size - 1], kind)
-    and if last is :token(_) { surplus(items, kind) >= 0 } else { surplus(items, kind) == 0 }
+  keeps_brackets(items[..items.size - 1], kind, is_marked)
+    and if is_marked or last is :token(_) {
+      surplus(items, kind) >= 0
+    } else {
+      surplus(items, kind) == 0
+    }
 }
 
 proof fn whole_output_keeps_brackets(tokens: [AnyToken], kind: BracketKind) {
   require rules.faults(described(tokens)).is_empty()
 
   spec items = rules.items(tokens, described(tokens))
+  spec is_marked = has_mark(described(tokens))
 
-  claim keeps_brackets(items, kind) and surplus(items, kind) == 0
+  claim keeps_brackets(items, kind, is_marked) and surplus(items, kind) == 0
 
-  output_so_far_keeps_brackets(tokens, kind)
+  output_so_far_keeps_brackets(tokens, kind, is_marked)
   insertion_keeps_brackets(
     rules.items_so_far(tokens, described(tokens)),
     rules.context(described(tokens)).closing(0).items<AnyToken>(),
     kind,
+    is_marked,
   )
 }
 
-proof fn output_so_far_keeps_brackets(tokens: [AnyToken], kind: BracketKind) {
+proof fn output_so_far_keeps_brackets(tokens: [AnyToken], kind: BracketKind, is_marked: Bool) {
   require rules.faults_so_far(described(tokens)).is_empty()
+  require is_marked or not has_mark(described(tokens))
 
   spec items = rules.items_so_far(tokens, described(tokens))
 
-  claim keeps_brackets(items, kind)
+  claim keeps_brackets(items, kind, is_marked)
   claim surplus(items, kind) == open_count(rules.context(described(tokens)).brackets, kind)
 
   if tokens.last() is some(last) {
@@ -111,16 +124,33 @@ proof fn output_so_far_keeps_brackets(tokens: [AnyToken], kind: BracketKind) {
     context = rules.context(described(before))
     earlier = rules.items_so_far(before, described(before))
     inserted = context.insertion(token).items<AnyToken>()
-    output_so_far_keeps_brackets(before, kind)
+    output_so_far_keeps_brackets(before, kind, is_marked)
     prove items == earlier + inserted + [Item.token(last)]
-    if context.brackets.is_empty() {
-      insertion_keeps_brackets(earlier, inserted, kind)
+    if is_marked or context.brackets.is_empty() {
+      insertion_keeps_brackets(earlier, inserted, kind, is_marked)
     } else {
+      unmarked_brackets_are_plain(described(before))
       prove inserted == []
     }
 
     sound_token_counts(context.brackets, token, kind)
   }
+}
+
+// Whether no block is in a bracket, or about to be.
+spec fn is_plain(context: Context) -> Bool {
+  context.levels.is_empty() == (context.previous is none)
+    and (context.brackets.is_empty() or context.introduced is :nothing)
+    and (context.brackets.is_empty() or context.previous is not none)
+    and every level in context.levels { level.nesting == 0 }
+}
+
+proof fn unmarked_brackets_are_plain(tokens: [Token]) {
+  require not has_mark(tokens)
+
+  claim is_plain(rules.context(tokens))
+
+  if not tokens.is_empty() { unmarked_brackets_are_plain(tokens[..tokens.size - 1]) }
 }
 
 spec fn open_count(brackets: [OpenBracket], kind: BracketKind) -> Int {
@@ -140,14 +170,17 @@ proof fn insertion_keeps_brackets(
   items: [Item<AnyToken>],
   inserted: [Item<AnyToken>],
   kind: BracketKind,
+  is_marked: Bool,
 ) {
-  require keeps_brackets(items, kind), surplus(items, kind) == 0
+  require keeps_brackets(items, kind, is_marked)
+  require if is_marked { surplus(items, kind) >= 0 } else { surplus(items, kind) == 0 }
   require every item in inserted { item is not :token(_) }
 
-  claim keeps_brackets(items + inserted, kind) and surplus(items + inserted, kind) == 0
+  claim keeps_brackets(items + inserted, kind, is_marked)
+    and surplus(items + inserted, kind) == surplus(items, kind)
 
   if not inserted.is_empty() {
-    insertion_keeps_brackets(items, inserted[..inserted.size - 1], kind)
+    insertion_keeps_brackets(items, inserted[..inserted.size - 1], kind, is_marked)
   }
 }
 
@@ -156,9 +189,13 @@ proof fn insertion_keeps_brackets(
 pub proof fn aligned_lines_share_a_block(tokens: [Token], first: Int, later: Int) {
   require 0 < first < later < tokens.size
   require starts_line(tokens, first) and depth_after(tokens, first) > depth_after(tokens, first - 1)
-  require starts_line(tokens, later) and rules.context(tokens[..later]).brackets.is_empty()
+  require starts_line(tokens, later)
+    and nesting_before(tokens, later) == nesting_before(tokens, first)
   require tokens[later].position.column == tokens[first].position.column
   require every at in first..later { tokens[at].position.column >= tokens[first].position.column }
+  require every at in first..=later {
+    not ends_or_divides(tokens, at, nesting_before(tokens, first))
+  }
 
   claim depth_after(tokens, later) == depth_after(tokens, first)
   claim every at in first..later { depth_after(tokens, at) >= depth_after(tokens, first) } by {
@@ -166,6 +203,22 @@ pub proof fn aligned_lines_share_a_block(tokens: [Token], first: Int, later: Int
   }
 
   block_stays_open(tokens, first, later - 1)
+  prove not ends_or_divides(tokens, later, nesting_before(tokens, first))
+}
+
+spec fn nesting_before(tokens: [Token], at: Int) -> Int {
+  require 0 <= at <= tokens.size
+
+  rules.context(tokens[..at]).brackets.size
+}
+
+// Whether this token ends the bracket that's nested this deep, or is one of its dividers. At 0,
+// which is outside brackets, none does.
+spec fn ends_or_divides(tokens: [Token], at: Int, nesting: Int) -> Bool {
+  require 0 <= at < tokens.size
+
+  nesting_before(tokens, at + 1) < nesting
+    or (tokens[at].role.is_divider and nesting_before(tokens, at) == nesting > 0)
 }
 
 spec fn starts_line(tokens: [Token], at: Int) -> Bool {
@@ -185,12 +238,73 @@ proof fn block_stays_open(tokens: [Token], first: Int, last: Int) {
   require 0 < first <= last < tokens.size
   require starts_line(tokens, first) and depth_after(tokens, first) > depth_after(tokens, first - 1)
   require every at in first..=last { tokens[at].position.column >= tokens[first].position.column }
+  require every at in first..=last {
+    not ends_or_divides(tokens, at, nesting_before(tokens, first))
+  }
 
   spec levels = rules.context(tokens[..last + 1]).levels
   spec depth = depth_after(tokens, first)
+  spec own = OpenLevel {
+    column: tokens[first].position.column,
+    nesting: nesting_before(tokens, first),
+  }
 
-  claim depth < levels.size and levels[depth] == tokens[first].position.column
-  claim every outer in 0..depth { levels[outer] < levels[depth] }
+  claim holds_level(levels, depth, own)
 
-  if first < last { block_stays_open(tokens, first, last - 1) }
+  context = rules.context(tokens[..last])
+  prove rules.context(tokens[..last + 1]) == context.after(tokens[last])
+  context_is_orderly(tokens[..last])
+  if first < last {
+    block_stays_open(tokens, first, last - 1)
+    prove not ends_or_divides(tokens, last - 1, own.nesting)
+    prove not ends_or_divides(tokens, last, own.nesting)
+    level_outlasts(context, tokens[last], depth, own)
+  } else {
+    prove context.placement(tokens[last]) is :starts_block
+  }
+}
+
+// Whether this level is at this depth, and is deeper than all those around it in its bracket.
+spec fn holds_level(levels: [OpenLevel], depth: Int, own: OpenLevel) -> Bool {
+  0 < depth < levels.size and levels[depth] == own and every outer in 0..depth {
+    levels[outer].nesting < own.nesting
+      or (levels[outer].nesting == own.nesting and levels[outer].column < own.column)
+  }
+}
+
+proof fn level_outlasts(context: Context, token: Token, depth: Int, own: OpenLevel) {
+  require holds_level(context.levels, depth, own), context.previous is not none
+  require token.position.column >= own.column
+  require 0 <= own.nesting <= context.brackets.size
+  require own.nesting <= rules.brackets_after(context.brackets, token).size
+  require not (token.role.is_divider and context.brackets.size == own.nesting > 0)
+
+  claim holds_level(context.levels_after(token), depth, own)
+}
+
+// Whether the top level comes first, and each block is in a bracket that's still open, and is in
+// all the brackets that the blocks around it are in.
+spec fn is_orderly(context: Context) -> Bool {
+  levels = context.levels
+  if context.previous is none { return context == Context {} }
+  levels.size > 0 and levels[0].nesting == 0 and every inner, level in levels {
+    0 <= level.nesting <= context.brackets.size
+      and every outer in 0..inner { levels[outer].nesting <= level.nesting }
+  }
+}
+
+proof fn context_is_orderly(tokens: [Token]) {
+  claim is_orderly(rules.context(tokens))
+  claim (rules.context(tokens).previous is none) == tokens.is_empty()
+
+  if tokens.last() is some(last) {
+    context_is_orderly(tokens[..tokens.size - 1])
+    token_keeps_order(rules.context(tokens[..tokens.size - 1]), last)
+  }
+}
+
+proof fn token_keeps_order(context: Context, token: Token) {
+  require is_orderly(context)
+
+  claim is_orderly(context.after(token))
 }

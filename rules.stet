@@ -41,10 +41,13 @@ pub spec fn context(tokens: [Token]) -> Context {
 // What the tokens so far mean for the next one.
 pub spec data Context {
   previous: Position? = none,
-  introduced: Introduction = :nothing,  // What the previous token introduced, outside brackets.
-  levels: List<Int> = [],               // The column of the top level, and then of each open block.
+  introduced: Introduction = :nothing,  // What the previous token introduced, if that counts.
+  levels: List<OpenLevel> = [],         // The top level, and then each open block.
   brackets: List<OpenBracket> = [],
 }
+
+// The column of the top level or of a block, and how many brackets it's inside.
+pub spec data OpenLevel { column: Int, nesting: Int }
 
 // What's inserted between two tokens, in this order.
 pub spec data Insertion { opens: Bool = false, closes: Int = 0, separates: Bool = false }
@@ -64,31 +67,48 @@ pub spec fn repeated<T>(item: Item<T>, count: Int) -> [Item<T>] {
 // How a token stands to those before it.
 pub spec type Placement =
   | first
-  | in_brackets
-  // It's in mid-line or on a deeper line, and either starts a block that was just introduced, or
-  // carries on the line.
+  // It's in mid-line, on a deeper line or in a bracket that has no block open. It either starts a
+  // block that was just introduced, or carries on the line.
   | starts_block
   | carries_on
   // It starts a line of the block at this depth, where 0 is the top level.
   | starts_line(Int)
+  // It ends the blocks that are inside more than this many brackets.
+  | ends_blocks(Int)
 
-pub spec fn Context.placement(self, position: Position) -> Placement {
+pub spec fn Context.placement(self, token: Token) -> Placement {
   previous = @previous else return :first
-  if not @brackets.is_empty() { return :in_brackets }
+  nesting = @brackets.size
+  if nesting > 0 {
+    if token.role.bracket is some(:close(kind)) {
+      return :ends_blocks(left_open(@brackets, kind).size)
+    }
 
-  // A line belongs to the outermost level that it isn't deeper than.
-  is_new_line = position.line != (previous.last_line else previous.line)
-  if is_new_line and @levels.find_where(level => position.column <= level) is some(depth) {
-    return :starts_line(depth)
+    if token.role.is_divider { return :ends_blocks(nesting - 1) }
+  }
+
+  // A line belongs to the outermost of its own bracket's levels that it isn't deeper than, unless
+  // it's left of them all.
+  column = token.position.column
+  is_new_line = token.position.line != (previous.last_line else previous.line)
+  found = @levels.find_where(level => level.nesting == nesting and column <= level.column)
+  if is_new_line and found is some(depth) {
+    is_left_of_all = @levels.all(level => level.nesting != nesting or column < level.column)
+    return if nesting > 0 and is_left_of_all {
+      :ends_blocks(nesting - 1)
+    } else {
+      :starts_line(depth)
+    }
   }
 
   if @introduced is :block | :optional_block { :starts_block } else { :carries_on }
 }
 
 pub spec fn Context.insertion(self, token: Token) -> Insertion {
-  match @placement(token.position) {
-    :first | :in_brackets | :carries_on => Insertion {}
+  match @placement(token) {
+    :first | :carries_on => Insertion {}
     :starts_block => Insertion { opens: true }
+    :ends_blocks(nesting) => @closing(within(@levels, nesting).size - 1)
     :starts_line(depth) => {
       is_carried_over = @introduced is :continuation and depth == @depth()
       Insertion {
@@ -108,44 +128,67 @@ pub spec fn Context.closing(self, depth: Int) -> Insertion {
 // How many blocks are open.
 pub spec fn Context.depth(self) -> Int { max(@levels.size - 1, 0) }
 
+// The levels that come before the first that's inside more than this many brackets.
+pub spec fn within(levels: [OpenLevel], nesting: Int) -> [OpenLevel] {
+  levels[..levels.find_where(level => level.nesting > nesting) else levels.size]
+}
+
+// Whether the innermost of this many brackets has no block open.
+pub spec fn is_suspended(levels: [OpenLevel], nesting: Int) -> Bool {
+  levels.last() is some(level) and level.nesting < nesting
+}
+
 pub spec fn Context.after(self, token: Token) -> Context {
+  levels = @levels_after(token)
   brackets = brackets_after(@brackets, token)
+  role = token.role
+  counts = not is_suspended(levels, brackets.size)
+    or (role.works_in_brackets and role.introduces is :block | :optional_block)
+
   Context {
     previous: token.position,
-    introduced: if brackets.is_empty() { token.role.introduces } else { :nothing },
-    levels: @levels_after(token.position),
+    introduced: if counts { role.introduces } else { :nothing },
+    levels,
     brackets,
   }
 }
 
-pub spec fn Context.levels_after(self, position: Position) -> [Int] {
-  column = position.column
-  match @placement(position) {
+pub spec fn Context.levels_after(self, token: Token) -> [OpenLevel] {
+  own = OpenLevel { column: token.position.column, nesting: @brackets.size }
+  match @placement(token) {
     // A line to the left of the top level moves it.
-    :first | :starts_line(0) => [column]
+    :first | :starts_line(0) => [own]
     :starts_line(depth) => @levels[..depth + 1]
-    // A block has its first token's column, but is never shallower than the block around it.
-    :starts_block => @levels + [max(column, @levels.last() else column)]
-    :in_brackets | :carries_on => @levels
+    :ends_blocks(nesting) => within(@levels, nesting)
+    // A block has its first token's column, but is never shallower than the block around it, unless
+    // a bracket comes between them.
+    :starts_block => {
+      around = @levels.last() else own
+      @levels
+        + [if around.nesting == own.nesting and around.column > own.column { around } else { own }]
+    }
+    :carries_on => @levels
   }
 }
 
 // The faults that come to light at this token: those of the line that it ends, of its own column,
 // and then of its bracket.
 pub spec fn Context.faults(self, token: Token) -> [Fault] {
-  @line_faults(token.position) + bracket_faults(@brackets, token)
+  @line_faults(token) + bracket_faults(@brackets, token)
 }
 
-pub spec fn Context.line_faults(self, position: Position) -> [Fault] {
-  :starts_line(depth) = @placement(position) else return []
+pub spec fn Context.line_faults(self, token: Token) -> [Fault] {
+  if @placement(token) is :ends_blocks(_) { return @unfinished(true) }
+  :starts_line(depth) = @placement(token) else return []
+  position = token.position
   ended = @unfinished(depth < @depth())
-  if position.column == @levels[depth] { return ended }
+  if position.column == @levels[depth].column { return ended }
   ended
     + [Fault { problem: if depth == 0 { :left_of_top_level } else { :between_levels }, position }]
 }
 
 // The faults that come to light when the input ends.
-pub spec fn Context.final_faults(self) -> [Fault] { unclosed(@brackets) + @unfinished(true) }
+pub spec fn Context.final_faults(self) -> [Fault] { @unfinished(true) + unclosed(@brackets) }
 
 // What the previous token is left waiting for, when nothing deeper follows it.
 pub spec fn Context.unfinished(self, ends_block: Bool) -> [Fault] {
