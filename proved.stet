@@ -1,6 +1,9 @@
 // This file is only here for its proofs, and the package's users can't import it.
+
+part proofs/crossing
+
 import ./offside { Bracket, BracketKind, Filter, Item, Output, Position, Role }
-import ./rules { Context, OpenBracket, OpenLevel, Token }
+import ./rules { Context, Insertion, OpenBracket, OpenLevel, Token }
 
 pub data AnyToken { id: Int, position: Position, role: Role }
 
@@ -43,6 +46,53 @@ pub fn make_calls(calls: [Call]) -> (Filter, Output<AnyToken>) {
   }
 
   (filter, output)
+}
+
+// Blocks and brackets never cross, however broken the input is.
+pub fn insert_uncrossed_blocks(take tokens: List<AnyToken>) -> Output<AnyToken> {
+  claim identical(offside.original_tokens(result.items), old tokens)
+  claim never_crosses(result.items, 0) by { whole_output_never_crosses(old tokens) }
+
+  insert_any_blocks(tokens)
+}
+
+// Whether each block is closed before a bracket around it ends, and is neither closed nor separated
+// while a bracket inside it lasts. An unclosed bracket has no token to end it, so it ends among the
+// closes before an outer closer or the end of the input. `lasting` is how many brackets last as far
+// as the token after these items, which is 0 if there's none.
+spec fn never_crosses(items: [Item<AnyToken>], lasting: Int) -> Bool {
+  last = items.last() else return true
+  before = items[..items.size - 1]
+  innermost = open_blocks(before).last() else 0
+  match last {
+    :open => never_crosses(before, lasting)
+    :close => innermost >= lasting and never_crosses(before, lasting)
+    :separator => innermost == open_brackets(before).size and never_crosses(before, lasting)
+    :token(_) => {
+      still_open = open_brackets(items).size
+      open_blocks(before).all(nesting => nesting <= still_open)
+        and never_crosses(before, min(open_brackets(before).size, still_open + 1))
+    }
+  }
+}
+
+// For each block that these items leave open, how many brackets were open when it opened.
+spec fn open_blocks(items: [Item<AnyToken>]) -> [Int] {
+  last = items.last() else return []
+  before = items[..items.size - 1]
+  blocks = open_blocks(before)
+  match last {
+    :open => blocks + [open_brackets(before).size]
+    :close => blocks[..max(blocks.size - 1, 0)]
+    :separator | :token(_) => blocks
+  }
+}
+
+spec fn open_brackets(items: [Item<AnyToken>]) -> [OpenBracket] {
+  last = items.last() else return []
+  brackets = open_brackets(items[..items.size - 1])
+  :token(token) = last else return brackets
+  rules.brackets_after(brackets, Token { position: token.position, role: token.role })
 }
 
 // A caller who's told of no fault can trust the output.
