@@ -1,9 +1,10 @@
 // This file is only here for its proofs, and the package's users can't import it.
 
-part proofs/crossing
+part proofs/crossing, proofs/unmarked
 
 import ./offside { Bracket, BracketKind, Filter, Item, Output, Position, Role }
 import ./rules { Context, Insertion, OpenBracket, OpenLevel, Token }
+import ./unmarked_rules
 
 pub data AnyToken { id: Int, position: Position, role: Role }
 
@@ -93,6 +94,19 @@ spec fn open_brackets(items: [Item<AnyToken>]) -> [OpenBracket] {
   brackets = open_brackets(items[..items.size - 1])
   :token(token) = last else return brackets
   rules.brackets_after(brackets, Token { position: token.position, role: token.role })
+}
+
+// A caller who marks no token to work in brackets gets the output that there was before the marks,
+// whichever tokens are dividers.
+pub fn insert_unmarked_blocks(take tokens: List<AnyToken>) -> Output<AnyToken> {
+  claim if not has_mark(described(old tokens)) {
+    identical(result.items, unmarked_rules.items(old tokens, described(old tokens)))
+      and result.faults == unmarked_rules.faults(described(old tokens))
+  } by {
+    whole_output_is_unchanged(old tokens, described(old tokens))
+  }
+
+  insert_any_blocks(tokens)
 }
 
 // A caller who's told of no fault can trust the output.
