@@ -15,9 +15,19 @@ const program = """
   report(orders)
   """
 
+const callback = """
+  each(orders, do
+    check(order)
+    if late:
+      remind(order)
+  , limit)
+  report(orders)
+  """
+
 const word_bytes = ascii_set_where(byte => byte.is_letter() or byte.is_digit())
 
-// A token is a word, or any other single character. Columns count bytes.
+// A token is a word, or any other single character. Columns count bytes. It expects spaces and not
+// tabs, and would take a tab for a token.
 fn lex(source: Str) -> List<Token> {
   var tokens = List<Token>()
   for index, line in source.lines() {
@@ -37,6 +47,8 @@ fn position_of(token: Token) -> Position { Position { line: token.line, column: 
 fn role_of(token: Token) -> Role {
   match token.text {
     ":" => Role { introduces: :block }
+    "do" => Role { introduces: :block, works_in_brackets: true }
+    "," => Role { is_divider: true }
     "+" => Role { introduces: :continuation }
     "else" => Role { continues_line: true }
     "(" => Role { bracket: :open('(') }
@@ -65,5 +77,6 @@ fn with_braces(source: Str) -> Text {
 
 fn main() {
   Console.print(with_braces(program))
+  Console.print(with_braces(callback))
   Console.print(with_braces("if ready:\n  send(a, b"))
 }

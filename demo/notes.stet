@@ -13,6 +13,7 @@ const meeting = """
     One interview is left
   """
 
+// It expects spaces and not tabs, and would count a tab as one space.
 fn lines_of(notes: Str) -> List<Line> {
   var lines = List<Line>()
   for index, line in notes.lines() {
