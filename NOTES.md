@@ -23,8 +23,5 @@ The owner has settled these:
 - A token on its neighbor's line number never starts a line, even if its column is no further right. So a one-line file runs into the first line of a file that's joined to it, with no fault, unless the caller numbers them apart.
 - Ending a stream is the caller's duty. Without `finish`, its last blocks stay open, with no fault.
 
-Blocks in brackets:
-- While the innermost bracket has no block open, only a marked introducer counts. Its block starts at the next token and takes its column, even left of the blocks outside. A token's bracket acts before its introduction.
-- Inside brackets, a closer or a divider never starts a block, has no separator before it and is never between levels.
-- An ending right after an introducer that counts leaves a required block empty and reported missing. One right after a trailing continuation in a bracket's block reports that missing. Either comes before the bracket faults of the same closer or end of input.
+The ticket for blocks in brackets left this to the builder:
 - A divider acts before its own bracket does. So one that's also an opener ends the blocks of the bracket around it, and one that's also a closer ends only those of the brackets that it ends.

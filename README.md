@@ -41,7 +41,7 @@ fn main() {
 }
 ```
 
-There are two whole programs in demo/. compiler.stet lexes a small language, and notes.stet imports nested meeting notes.
+There are two whole programs in demo/. compiler.stet lexes a small language with callbacks, and notes.stet imports nested meeting notes.
 
 If the tokens aren't all at hand, start with `var filter = Filter.new(), output = Output<Token> {}`. Call `filter.push(token, position, role, edit output)` for each token, and `filter.finish(edit output)` at the end. No token is held back, and you may empty the output between calls. Only `finish` closes the last blocks and reports an early end, so call it even if your lexer stops early. After it, the filter is ready for another stream.
 
@@ -59,9 +59,40 @@ A line is measured against its block, and not against a continuation line above 
 | `introduces: :optional_block` | A block may follow. If none does, nothing is inserted for it. |
 | `introduces: :continuation` | If the token ends a line, a level line after it gets no separator, as with a trailing `+`. |
 | `continues_line: true` | If the token starts a line, that line gets no separator, as with `else`. Its column still counts, so it can close blocks, start one or fall between two levels. |
-| `bracket: :open(kind)` or `:close(kind)` | Nothing is inserted inside brackets, so `introduces` is ignored there and on an opener, with no fault. The kind is any byte that's the same for an opener and its closer. |
+| `bracket: :open(kind)` or `:close(kind)` | A bracket suspends the layout. Until it has a block of its own, columns are ignored in it, and so is an unmarked `introduces` there or on its opener, with no fault. The kind is any byte that's the same for an opener and its closer. |
+| `works_in_brackets: true` | Marks a token whose block, required or optional, starts even where the layout is suspended. It does nothing on any other token. |
+| `is_divider: true` | Ends the blocks of the innermost open bracket, as the comma between arguments does. It does nothing outside brackets. |
 
 A role may set several fields. Leave comments and newlines out of the stream, since they'd be laid out like any token. If a token spans lines, give its Position a `last_line`. Neighbors with the same line number are on one line, so if you join files, keep their numbers apart. What a tab is worth is up to your lexer.
+
+### Blocks in brackets
+To lay out a callback, give its `do` the role `Role { introduces: :block, works_in_brackets: true }`, and give the comma `Role { is_divider: true }`. With `<` for an open, `>` for a close and `;` for a separator,
+
+```text
+each(xs, do
+  a
+  b
+, limit)
+c
+```
+
+gives `each ( xs , do < a ; b > , limit ) ; c`. If you mark no token to work in brackets, nothing is ever inserted in one.
+
+**Starting.** While the innermost bracket has no block open, only a marked introducer counts. Its block starts at the next token, on that line or a later one, and takes that token's column, even if that's left of the blocks outside the bracket. A token's bracket acts before its introduction, so a marked opener starts a block just inside itself.
+
+**Inside.** All of the layout applies in that block, and any introducer counts, marked or not. Lines are only measured against that bracket's own blocks. A new bracket suspends the layout again. `filter.depth()` counts these blocks with the others.
+
+**Ending.** All of a bracket's blocks close together, with no separator after them:
+- before a closer that ends the bracket, even if it's mismatched or belongs to a bracket further out
+- before a divider, if this is the innermost open bracket
+- before a line that starts left of the bracket's outermost block, which is no fault
+- when the input ends
+
+Columns are then ignored again, and the bracket may go on to hold another block. Inside brackets, a closer or a divider never starts a block, has no separator before it and is never between levels, whatever its column. If an ending cuts off a required block, or a trailing continuation in one of these blocks, that's reported as missing, before any bracket fault from the same closer or end of input.
+
+**Limits.**
+- The filter can't tell a comma in a statement from one between arguments, so every divider ends its bracket's blocks. In `f(do return a, b)`, the block ends after `a`.
+- Nor can it tell a badly indented line from the next argument, so any line left of the outermost block ends it, with no fault.
 
 ## Faults
 The filter never fails, and its output is balanced even if there are faults, so check `output.faults` before you trust the structure. Each has a `problem` and a `position`, and prints as a message. They're in the order that they were found, which isn't always that of their lines: an unclosed bracket is only found when a bracket around it closes or the input ends.
@@ -70,7 +101,7 @@ The filter never fails, and its output is balanced even if there are faults, so 
 |-|-|-|
 | `:between_levels` | A line falls between two enclosing levels. | It's read as if it were level with the deeper one. |
 | `:left_of_top_level` | A line is shallower than the top level. | The top level moves out to its column. |
-| `:missing_block` | Nothing deeper follows a token that needs a block. | An empty block is inserted. |
+| `:missing_block` | Nothing deeper follows a token that needs a block, or its bracket's blocks end there. | An empty block is inserted. |
 | `:missing_continuation` | A block or the input ends where a line should go on. | The line ends. |
 | `:unclosed_bracket` | An opener has no closer. | It lasts until a bracket around it closes, or the input ends. |
 | `:unopened_bracket` | A closer is outside all brackets. | It's an ordinary token. |
@@ -81,20 +112,22 @@ These hold for any list of tokens, with any positions and roles:
 - Removing the inserted items gives back your tokens, in order.
 - Every open has its close, and no close comes before its open.
 - `insert_blocks` returns without a panic, as long as your two functions do and memory doesn't run out. The package has no unproved guard.
-- The items are exactly those that "The layout" describes, with the recovery in "Faults". That includes each block's column, which closer ends which bracket, and that nothing is inserted while a bracket is open.
+- The items are exactly those that "The layout" describes, with the recovery in "Faults". That includes each block's column, which closer ends which bracket, and where the blocks in a bracket start and end.
 - The faults are exactly those in the table, each with its position, in the order that they were found. So every unmatched bracket, early end and line between two levels is reported, and input that has none of the table's problems gets no fault.
 
 All but the third are also proved of `push` and `finish`, for a stream that you finish. They only ever add to the output, so a fault stays once it's there. However you mix the two, no close comes before its open, and nothing of a finished stream affects the next.
 
 "Exactly" means by rules.stet, which writes those two sections out as definitions over your tokens, and shares no code with the filter. It could share a mistake, so proved.stet also proves these, which don't restate it:
-- If there's no fault, each kind of bracket balances, and nothing is inserted where your openers of a kind outnumber their closers.
+- Blocks and brackets never cross, however broken the input. A block that opens inside a bracket closes before that bracket ends, and until then no block outside it is closed or separated. An unclosed bracket counts as ending just after its own blocks close, ahead of the outer closer or the end of the input. Which closer ends which bracket is taken from rules.stet.
+- If no token is marked to work in brackets, the items and faults are exactly those of the rules from before there were marks, dividers or not. unmarked_rules.stet keeps those rules, and shares only the matching of brackets and the order of inserted items with rules.stet.
+- If there's no fault, each kind of bracket balances. If no token is marked to work in brackets either, nothing is inserted where your openers of a kind outnumber their closers.
 - If there's no fault, the last token doesn't need a block or a continuation.
-- If a block starts on a new line, a later line in the same column is in that block, as long as it's outside brackets and no token between them is further left.
+- If a block starts on a new line, a later line in the same column is in that block, as long as it's in no further bracket and no token between them is further left. For a block in a bracket, that lasts until the bracket's next divider or its end.
 
 **Where the proofs stop.** They're checked for the tokens of the demos and the large test, and for a token that carries any position and role (proved.stet). The claims that the whole list's output is exact call your two functions, so they only cover functions that have no effects. Nothing is proved of your lexer's positions and roles. To rely on a claim for your own types, put one on your function that calls the package.
 
 ## What's only tested
-- **Linear time.** test/large.stet runs eight shapes through both interfaces, including those that would be quadratic for a filter that searched its stacks. It goes from two thousand tokens to two million, and fails if the processor time for a token grows more than tenfold. So it would miss a slow shape that isn't there, or a factor as small as a logarithm. Two million tokens take about a tenth of a second.
+- **Linear time.** test/large.stet runs thirteen shapes through both interfaces, including those that would be quadratic for a filter that searched its stacks. It goes from two thousand tokens to two million, and fails if the processor time for a token grows more than tenfold. So it would miss a slow shape that isn't there, or a factor as small as a logarithm. Two million tokens take about a tenth of a second.
 - **That rules.stet says what was meant.** The filter is compared with examples, with a slow model (the order of faults included), and with generated programs of known structure, which have to give that structure and no fault.
 - **The faults' messages,** and that each of your functions is called once for each token, in order.
-- **Adding the package.** test/user.sh adds it to a new program, fails if the user is warned of anything unproved, and runs the example above.
+- **Adding the package.** test/user.sh adds it to a new program, fails if the user is warned of anything unproved, and runs the first example above.

@@ -59,6 +59,11 @@ test "a callback's body is laid out" {
   expect layout(callback) == "each ( xs , do < a ; if b : < c > else : < d > > ) ; e"
 }
 
+test "the README's callback, and its limit on dividers" {
+  expect layout("each(xs, do\n  a\n  b\n, limit)\nc") == "each ( xs , do < a ; b > , limit ) ; c"
+  expect layout("f(do return a, b)") == "f ( do < return a > , b )"
+}
+
 test "without the mark, a callback's lines run together" {
   expect layout_by(callback, word => Role { ..role_of(word), works_in_brackets: false })
     == "each ( xs , do a if b : c else : d ) ; e"
