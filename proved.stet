@@ -267,7 +267,6 @@ pub proof fn aligned_lines_share_a_block(tokens: [Token], first: Int, later: Int
   }
 
   block_stays_open(tokens, first, later - 1)
-  prove not ends_or_divides(tokens, later, nesting_before(tokens, first))
 }
 
 spec fn nesting_before(tokens: [Token], at: Int) -> Int {
@@ -315,17 +314,8 @@ proof fn block_stays_open(tokens: [Token], first: Int, last: Int) {
 
   claim holds_level(levels, depth, own)
 
-  context = rules.context(tokens[..last])
-  prove rules.context(tokens[..last + 1]) == context.after(tokens[last])
   context_is_orderly(tokens[..last])
-  if first < last {
-    block_stays_open(tokens, first, last - 1)
-    prove not ends_or_divides(tokens, last - 1, own.nesting)
-    prove not ends_or_divides(tokens, last, own.nesting)
-    level_outlasts(context, tokens[last], depth, own)
-  } else {
-    prove context.placement(tokens[last]) is :starts_block
-  }
+  if first < last { block_stays_open(tokens, first, last - 1) }
 }
 
 // Whether this level is at this depth, and is deeper than all those around it in its bracket.
@@ -334,16 +324,6 @@ spec fn holds_level(levels: [OpenLevel], depth: Int, own: OpenLevel) -> Bool {
     levels[outer].nesting < own.nesting
       or (levels[outer].nesting == own.nesting and levels[outer].column < own.column)
   }
-}
-
-proof fn level_outlasts(context: Context, token: Token, depth: Int, own: OpenLevel) {
-  require holds_level(context.levels, depth, own), context.previous is not none
-  require token.position.column >= own.column
-  require 0 <= own.nesting <= context.brackets.size
-  require own.nesting <= rules.brackets_after(context.brackets, token).size
-  require not (token.role.is_divider and context.brackets.size == own.nesting > 0)
-
-  claim holds_level(context.levels_after(token), depth, own)
 }
 
 // Whether the top level comes first, and each block is in a bracket that's still open, and is in
@@ -361,14 +341,5 @@ proof fn context_is_orderly(tokens: [Token]) {
   claim is_orderly(rules.context(tokens))
   claim (rules.context(tokens).previous is none) == tokens.is_empty()
 
-  if tokens.last() is some(last) {
-    context_is_orderly(tokens[..tokens.size - 1])
-    token_keeps_order(rules.context(tokens[..tokens.size - 1]), last)
-  }
-}
-
-proof fn token_keeps_order(context: Context, token: Token) {
-  require is_orderly(context)
-
-  claim is_orderly(context.after(token))
+  if tokens.last() is some(last) { context_is_orderly(tokens[..tokens.size - 1]) }
 }

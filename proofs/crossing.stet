@@ -67,8 +67,6 @@ proof fn token_closes_what_it_may(context: Context, token: Token) {
   claim is_allowed(nestings(context), context.brackets.size, insertion, lasting_to(context, token))
   claim nestings(after) == all[..all.size - insertion.closes]
   claim nestings(after).all(nesting => nesting <= after.brackets.size)
-
-  token_keeps_order(context, token)
 }
 
 proof fn insertion_never_crosses(items: [Item<AnyToken>], insertion: Insertion, lasting: Int) {
@@ -82,7 +80,6 @@ proof fn insertion_never_crosses(items: [Item<AnyToken>], insertion: Insertion, 
   claim open_blocks(longer) == all[..all.size - insertion.closes]
 
   start = if insertion.opens { items + [Item<AnyToken>.open] } else { items }
-  prove open_blocks(start) == all and open_brackets(start) == open_brackets(items)
   closes_never_cross(start, insertion.closes, lasting)
   closed = start + rules.repeated<AnyToken>(:close, insertion.closes)
   prove longer == if insertion.separates { closed + [Item<AnyToken>.separator] } else { closed }
@@ -99,8 +96,5 @@ proof fn closes_never_cross(items: [Item<AnyToken>], count: Int, lasting: Int) {
   claim never_crosses(longer, lasting) and open_brackets(longer) == open_brackets(items)
   claim open_blocks(longer) == blocks[..blocks.size - count]
 
-  if count > 0 {
-    closes_never_cross(items, count - 1, lasting)
-    prove longer[..longer.size - 1] == items + rules.repeated<AnyToken>(:close, count - 1)
-  }
+  if count > 0 { closes_never_cross(items, count - 1, lasting) }
 }

@@ -9,7 +9,6 @@ proof fn whole_output_is_unchanged(tokens: [AnyToken], stream: [Token]) {
   claim rules.faults(stream) == unmarked_rules.faults(stream)
 
   output_so_far_is_unchanged(tokens, stream)
-  unmarked_brackets_are_plain(stream)
 }
 
 proof fn output_so_far_is_unchanged(tokens: [AnyToken], stream: [Token]) {
