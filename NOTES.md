@@ -6,13 +6,16 @@ None.
 ## Rules that must always hold
 1. If I remove the inserted tokens, I have my own tokens back, in order.
 2. Every open has its close, properly nested, however broken my input is.
-3. Outside brackets, a line level with its block gets a separator, a shallower one closes blocks, and a deeper one continues the line above unless a block was just introduced. So it is within a bracket's blocks, until one of their four endings: a closer, a divider, a line left of the outermost, or the end of the input.
+3. Outside brackets, a line level with its block gets a separator, a shallower one closes blocks, and a deeper one continues the line above unless a block was just introduced. So it is within a bracket's blocks, until one of their four endings: a closer, a divider, a line left of the outermost, or the end of the input. The exception is a token that ends a block by its mark (rule 10).
 4. Nothing is inserted inside my brackets, whatever the columns there, except the blocks that a token marked to work in brackets starts: their opens and closes, and the layout within them.
-5. I'm told of unmatched brackets, of input that ends early and of lines between two levels, and of nothing when my input is sound. Faults come in the order that they were found, and none is taken back.
+5. I'm told of unmatched brackets, of input that ends early and of lines between two levels, and of nothing when my input is sound. A token that ends a block by its mark is never between levels. Faults come in the order that they were found, and none is taken back.
 6. No input crashes the filter, or takes more than linear time.
 7. Once I've finished a stream, nothing of it affects the next one through the same filter.
 8. Blocks and brackets never cross, however broken my input is. A block that opens inside a bracket closes before that bracket ends, and until then no block outside it is closed or separated.
-9. If none of my tokens is marked to work in brackets, I get exactly the items and faults that I got before there were marks, dividers or not.
+9. If none of my tokens is marked to work in brackets or to end a block, I get exactly the items and faults that I got before there were marks, dividers or not.
+10. A token that's marked to end a block closes the innermost one, and gets no separator. If it starts a line, it closes every block right of it instead, if there is one. A block that was just introduced counts as the innermost, and is always among those closed. Where there's no block that it can end, the mark does nothing.
+11. If none of my tokens is marked to end a block, I get exactly the items and faults that I got before there was that mark.
+12. In mid-line, that mark never closes more than one block.
 
 ## Other rules
 The owner has settled these:
@@ -25,3 +28,8 @@ The owner has settled these:
 
 The ticket for blocks in brackets left this to the builder:
 - A divider acts before its own bracket does. So one that's also an opener ends the blocks of the bracket around it, and one that's also a closer ends only those of the brackets that it ends.
+
+The ticket for words that end a block left these to the builder:
+- In a bracket, such a token can only end that bracket's own blocks, since rules 4 and 8 outrank the ticket's "innermost open block". So the mark does nothing in `let a = (b in c)`. Like any line in a bracket, it's never left of the top level there.
+- In a bracket, the mark adds nothing to a closer or a divider, which still ends all of the bracket's blocks, even in mid-line.
+- The mark acts before the token's own bracket and introduction. So once a token has ended a bracket's last block, it only starts another if it works in brackets.
