@@ -123,6 +123,8 @@ pub fn Layout.advance(edit self, position: Position, role: Role, edit faults: Li
     @end_blocks(@brackets.depth_after(kind), edit faults)
   } else if @is_in_brackets() and role.is_divider {
     @end_blocks(@brackets.depth() - 1, edit faults)
+  } else if role.ends_block and @has_block_to_end() {
+    @end_by_mark(position, edit faults)
   } else {
     @gap_before(position, role.continues_line, edit faults)
   }
@@ -170,6 +172,38 @@ fn Layout.end_blocks(edit self, nesting: Size, edit faults: List<Fault>) -> Gap 
   closed = @blocks.size - depth
   @blocks.truncate(depth)
   end_line(previous, @introduced, closed, edit faults)
+}
+
+// Whether a block is open or was just introduced, with no bracket open inside it.
+fn Layout.has_block_to_end(self) -> Bool {
+  @introduced is :block | :optional_block or not (@blocks.is_empty() or @is_suspended())
+}
+
+// Ends the innermost block. A token that starts a line also ends any others that are right of it.
+fn Layout.end_by_mark(edit self, position: Position, edit faults: List<Fault>) -> Gap {
+  require @has_block_to_end()
+
+  previous = @previous else return Gap {}
+  is_new_line = starts_line(previous, position)
+
+  // A block that was just introduced is the innermost, but isn't among the open ones yet.
+  var depth = if @introduced is :block | :optional_block { @blocks.size } else { @blocks.size - 1 }
+  while is_new_line and depth > 0 and @is_right_of(depth, position.column) { depth -= 1 }
+
+  gap = end_line(previous, @introduced, @blocks.size - depth, edit faults)
+  @blocks.truncate(depth)
+
+  // No block is right of the line now, but the top level may be.
+  if is_new_line and not @is_in_brackets() { @check_level(position, edit faults) }
+  gap
+}
+
+// Whether the block at this depth is right of the column, with no bracket open inside it.
+fn Layout.is_right_of(self, depth: Size, column: Int) -> Bool {
+  require 0 < depth <= @blocks.size
+
+  block = @level(depth)
+  block.nesting == @brackets.depth() and block.column > column
 }
 
 fn Layout.gap_before(

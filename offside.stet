@@ -32,6 +32,10 @@ pub data Role {
   // The blocks of the innermost open bracket end before this token, as before the comma between
   // arguments. It does nothing outside brackets.
   is_divider: Bool = false,
+  // The innermost block ends before this token, as before the `in` of a `let`. If it starts a line
+  // and there are blocks right of it, those end instead. It never ends one outside its bracket, and
+  // does nothing where there's none to end.
+  ends_block: Bool = false,
 }
 
 pub type Bracket = open(BracketKind) | close(BracketKind)

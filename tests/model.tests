@@ -64,6 +64,8 @@ fn model(tokens: [Token]) -> Output<Token> {
     } else if scopes.size > 1 and token.role.is_divider {
       end_blocks(last, scopes[scopes.size - 1].size, edit output)
       scopes[scopes.size - 1].clear()
+    } else if at > 0 and token.role.ends_block and has_block(last, scopes) {
+      end_by_word(last, token, scopes.size == 1, edit scopes[scopes.size - 1], edit output)
     } else if scopes.size > 1 {
       in_bracket(last, token, edit scopes[scopes.size - 1], edit output)
     } else if at > 0 {
@@ -94,6 +96,32 @@ fn end_blocks(last: Token, count: Int, edit output: Output<Token>) {
 
 fn is_on_one_line(last: Token, next: Token) -> Bool {
   next.position.line == (last.position.last_line else last.position.line)
+}
+
+// The first scope's first level is the top level, which isn't a block.
+fn has_block(last: Token, scopes: [List<Int>]) -> Bool {
+  last.role.introduces is :block | :optional_block
+    or scopes[scopes.size - 1].size > Int(scopes.size == 1)
+}
+
+fn end_by_word(
+  last: Token,
+  word: Token,
+  has_top_level: Bool,
+  edit levels: List<Int>,
+  edit output: Output<Token>,
+) {
+  column = word.position.column
+  starts_line = not is_on_one_line(last, word)
+  blocks = levels[Int(has_top_level)..]
+  var ended = if starts_line { blocks.count(level => level > column) } else { 0 }
+  if ended == 0 and last.role.introduces is :nothing | :continuation { ended = 1 }
+  end_blocks(last, ended, edit output)
+  levels.truncate(levels.size - ended)
+  if starts_line and has_top_level and column < levels[0] {
+    output.faults.push(Fault { problem: :left_of_top_level, position: word.position })
+    levels[0] = column
+  }
 }
 
 fn in_bracket(last: Token, next: Token, edit levels: List<Int>, edit output: Output<Token>) {
@@ -161,8 +189,9 @@ type Step =
   | bracket(Place, Bool, Few, Introduction)
   | any_role(Place, Marks, Bool, Introduction, Side?)
   | callback(Place, Few)
+  | ending(Place, Introduction)
 
-data Marks { works_in_brackets: Bool = false, is_divider: Bool = false }
+data Marks { works_in_brackets: Bool = false, is_divider: Bool = false, ends_block: Bool = false }
 data Side { opens: Bool, kind: Few }
 
 fn Side.bracket(self) -> Bracket {
@@ -189,10 +218,12 @@ fn crowded(steps: [Step]) -> List<Token> {
           bracket: side.map(each => each.bracket()),
           works_in_brackets: marks.works_in_brackets,
           is_divider: marks.is_divider,
+          ends_block: marks.ends_block,
         },
       )
       :callback(at, kind) =>
         (at, Role { bracket: :open(u8(kind)), introduces: :block, works_in_brackets: true })
+      :ending(at, introduces) => (at, Role { introduces, ends_block: true })
     }
 
     line += place.lines_down
@@ -256,5 +287,25 @@ test "it agrees with the model on every four tokens in a bracket's block" {
 
   for column in 0..4 { choices.append([:block(column), :line(column)]) }
   start: List<Step> = [:callback(place, 0), :block(1)]
+  each_stream(choices, 4, steps => expect_agreement(crowded(start + steps)))
+}
+
+test "it agrees with the model on every four tokens among words that end a block" {
+  mid_line = Place { lines_down: 0, column: 0, spans_lines: false }
+  var choices: List<Step> = [
+    :word(mid_line, false, :optional_block),
+    :word(mid_line, false, :continuation),
+    :bracket(mid_line, true, 0, :nothing),
+    :ending(mid_line, :nothing),
+    :ending(mid_line, :block),
+  ]
+
+  for column in 0..4 {
+    place = Place { lines_down: 1, column, spans_lines: false }
+    choices.append([:block(column), :ending(place, :nothing)])
+  }
+
+  var start: List<Step> = [:block(1), :block(2)]
+  if each(false, true) { start.push(:callback(mid_line, 0)) }
   each_stream(choices, 4, steps => expect_agreement(crowded(start + steps)))
 }

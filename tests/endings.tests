@@ -1,0 +1,110 @@
+// Words that end a block. Here a token is a word, a digit or a sign, and positions count from 1.
+import offside { Role }
+import ./sample { Word }
+import ./signs { layout_by }
+
+fn role_of(word: Word) -> Role {
+  match word.text {
+    "let" | "do" | "then" => Role { introduces: :block, works_in_brackets: true }
+    "else" => Role { introduces: :block, works_in_brackets: true, ends_block: true }
+    "with" => Role { introduces: :optional_block, works_in_brackets: true }
+    "in" => Role { ends_block: true }
+    "catch" => Role { introduces: :block, continues_line: true, ends_block: true }
+    "+" => Role { introduces: :continuation }
+    "," => Role { is_divider: true }
+    "(" => Role { bracket: :open('(') }
+    ")" => Role { bracket: :close('(') }
+    else => Role {}
+  }
+}
+
+fn layout(source: Str) -> Text { layout_by(source, role_of) }
+
+// Lays the source out with the mark on just this sign.
+fn layout_marking(sign: Str, source: Str) -> Text {
+  layout_by(source, word => Role { ..role_of(word), ends_block: word.text == sign })
+}
+
+test "in mid-line, each word ends one block" {
+  expect layout("let a = let b = 1 in b in a\nc") == "let < a = let < b = 1 > in b > in a ; c"
+}
+
+test "the block that ends is the innermost, whichever word introduced it" {
+  expect layout("let a = do b in a") == "let < a = do < b > in a >"
+}
+
+test "in mid-line, the word's column doesn't matter" {
+  expect layout("    let a = do (b\n) in c\n    d") == "let < a = do < ( b ) > in c > ; d"
+}
+
+test "a word under its introducer isn't between levels" {
+  expect layout("x = let a = 1\n        b = 2\n    in a\ny") == "x = let < a = 1 ; b = 2 > in a ; y"
+}
+
+test "a word may end one block and introduce another" {
+  expect layout("do\n  if p then a else b\n  if q then c\n  else d\n  e")
+    == "do < if p then < a > else < b > ; if q then < c > else < d > ; e >"
+}
+
+test "a line ends the blocks that are right of it, or else the innermost" {
+  expect layout("let a = do b\n           c\nin a\nlet d = 1\n    in d")
+    == "let < a = do < b ; c > > in a ; let < d = 1 > in d"
+
+  expect layout("do\n  let\n    a\n      in b\n  c") == "do < let < a > in b ; c >"
+}
+
+test "an ending that comes too soon reports what it cuts off" {
+  expect layout("do\n  let in a\n  with in b\n  let c + in d")
+    == "do < let < > in a ; with in b ; let < c + > in d >"
+      + " ! missing_block 2:3 ! missing_continuation 4:9"
+
+  expect layout("let a +\n    in b") == "let < a + > in b ! missing_continuation 1:7"
+}
+
+test "a block that was just introduced ends whatever the columns" {
+  start = " ".repeat(each(2..8))
+  expect layout("do\n  let\n{start}in a") == "do < let < > in a > ! missing_block 2:3"
+  expect layout("do\n  with\n{start}in a") == "do < with in a >"
+}
+
+test "left of the top level, the word is reported and moves the top level" {
+  expect layout("  let a = do\nin a\nb")
+    == "let < a = do < > > in a ; b ! missing_block 1:11 ! left_of_top_level 2:1"
+
+  expect layout("  let a with\nin a\nb") == "let < a with > in a ; b ! left_of_top_level 2:1"
+}
+
+test "with no block to end, the mark does nothing" {
+  expect layout("in a in\nin +\nin + in\n  in") == "in a in ; in + in + in in"
+  expect layout("  a\nin") == "a ; in ! left_of_top_level 2:1"
+  expect layout("a\nelse b\nc\ncatch d") == "a ; else < b > ; c catch < d >"
+}
+
+test "the mark works in a callback" {
+  expect layout("f(do\n  let a = 1 in a\n  b\n, c)") == "f ( do < let < a = 1 > in a ; b > , c )"
+  expect layout("f(let in a)") == "f ( let < > in a ) ! missing_block 1:3"
+}
+
+test "a word never ends a block outside its bracket" {
+  expect layout("let a = (b in c)") == "let < a = ( b in c ) >"
+  expect layout("f(do g(a + in b))") == "f ( do < g ( a + in b ) > )"
+  expect layout("  do f(let do a\nin b in c)\n     d")
+    == "do < f ( let < do < a > > in b in c ) ; d >"
+}
+
+test "after ending a bracket's last block, a word only starts one if it works in brackets" {
+  expect layout("(if p then a else b)") == "( if p then < a > else < b > )"
+  expect layout("(do a catch b)") == "( do < a > catch b )"
+  expect layout("(do do a catch b)") == "( do < do < a > catch < b > > )"
+}
+
+test "in brackets, the mark adds nothing to a closer or a divider" {
+  expect layout_marking(each(",", ")"), "do f(do do a, b, do do c) (d) e")
+    == "do < f ( do < do < a > > , b , do < do < c > > ) ( d ) e >"
+}
+
+test "the mark works on an opener, and outside brackets on a closer or a divider" {
+  expect layout_marking("(", "do do a (b)") == "do < do < a > ( b ) >"
+  expect layout_marking(",", "do do a, b") == "do < do < a > , b >"
+  expect layout_marking(")", "do do a) b") == "do < do < a > ) b > ! unopened_bracket 1:8"
+}
