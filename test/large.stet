@@ -27,12 +27,17 @@ type Shape =
   | shallow_lines_in_a_deep_nest_of_callbacks
   | one_closer_for_a_deep_nest_of_callbacks
   | one_divider_for_a_staircase
+  | an_ending_for_each_step_of_a_staircase
+  | one_ending_for_a_staircase
+  | endings_in_a_deep_nest_of_callbacks
 
 // Each token is a number, and has a line to itself.
 fn Shape.position(self, line: Int, size: Int) -> Position {
   half = size / 2
   column = match self {
-    :staircase | :one_divider_for_a_staircase => line
+    :staircase | :one_divider_for_a_staircase | :an_ending_for_each_step_of_a_staircase => line
+    :one_ending_for_a_staircase => if line < size - 1 { line } else { 0 }
+    :endings_in_a_deep_nest_of_callbacks => if line < half { 1 } else { 0 }
     :shallow_lines_in_a_deep_nest_of_callbacks => if line < half { 0 } else { -line }
     :stray_lines_at_the_foot_of_a_staircase => if line < half { 2 * line } else { 2 * half - 3 }
     :short_blocks_at_the_foot_of_a_staircase => if line < half { line } else { half + line % 2 }
@@ -47,6 +52,7 @@ fn Shape.role(self, line: Int, size: Int) -> Role {
   marked = Role { introduces: :optional_block, works_in_brackets: true }
   callback = Role { ..marked, bracket: :open('(') }
   divider = Role { ..marked, is_divider: true }
+  ending = Role { ends_block: true }
   is_first_half = line < size / 2
   match self {
     :flat => Role {}
@@ -76,6 +82,13 @@ fn Shape.role(self, line: Int, size: Int) -> Role {
       marked
     } else {
       divider
+    }
+    :an_ending_for_each_step_of_a_staircase => if is_first_half { marked } else { ending }
+    :one_ending_for_a_staircase => if line < size - 1 { marked } else { ending }
+    :endings_in_a_deep_nest_of_callbacks => if is_first_half {
+      callback
+    } else {
+      Role { ..marked, ends_block: true }
     }
   }
 }
@@ -117,6 +130,13 @@ fn Shape.expected(self, size: Int) -> Counts {
       faults: size - 2,
     }
     :one_divider_for_a_staircase => Counts { opens: size - 3, closes: size - 3, faults: 1 }
+    :an_ending_for_each_step_of_a_staircase => Counts { opens: half - 1, closes: half - 1 }
+    :one_ending_for_a_staircase => Counts { opens: size - 2, closes: size - 2 }
+    :endings_in_a_deep_nest_of_callbacks => Counts {
+      opens: half - 1,
+      closes: half - 1,
+      faults: half,
+    }
   }
 }
 

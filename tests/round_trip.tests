@@ -15,6 +15,8 @@ type Statement =
   | block(Shift, Body)
   | inline_block(Body)
   | branches(Shift, Body, Shift, Body)
+  | ended_block(Column, Shift, Body)
+  | ended_in_mid_line(Body)
 
 data Body { first: Statement, rest: List<Statement> }
 
@@ -79,6 +81,20 @@ fn write(statement: Statement, column: Int) -> Written {
       yes = write_block("do", yes_body, column + yes_shift)
       no = write_block("else", no_body, column + no_shift)
       Written { source: yes.source + new_line(column) + no.source, items: "{yes.items} {no.items}" }
+    }
+    :ended_block(indent, shift, body) => {
+      block = write_block("do", body, column + indent + shift)
+      Written {
+        source: "{block.source}{new_line(column + indent)}in a",
+        items: "{block.items} in a",
+      }
+    }
+    :ended_in_mid_line(body) => {
+      rest = write_body(body, column + 3)
+      Written {
+        source: "do do a in b{new_line(column + 3)}{rest.source}",
+        items: "do < do < a > in b ; {rest.items} >",
+      }
     }
   }
 }

@@ -24,6 +24,7 @@ pub fn role_of(word: Word) -> Role {
     "do" => Role { introduces: :block }
     "note" => Role { introduces: :optional_block }
     "fn" => Role { introduces: :block, works_in_brackets: true }
+    "in" => Role { ends_block: true }
     "," => Role { is_divider: true }
     "+" => Role { introduces: :continuation }
     "." => Role { continues_line: true }
