@@ -72,7 +72,12 @@ pub fn Layout.advance(edit self, position: Position, role: Role, edit faults: Li
     if level.nesting == nesting { position.column < level.column }
   }
 
-  spec is_laid_out = before.previous is not none and not is_ending
+  spec is_introduced = before.introduced is :block | :optional_block
+  spec is_marked_ending = role.ends_block
+    and not is_ending
+    and (is_introduced or before.blocks.any(block => block.nesting == nesting))
+
+  spec is_laid_out = before.previous is not none and not is_ending and not is_marked_ending
   spec is_same_line = before.previous is some(last) and match last.last_line {
     some(line) => line == position.line
     none => last.line == position.line
@@ -93,8 +98,18 @@ pub fn Layout.advance(edit self, position: Position, role: Role, edit faults: Li
     not result.separates and every block in @blocks { block.nesting < nesting }
   }
 
-  // In mid-line, on a deeper line or in a bracket with no block, all that can happen is that an
-  // introduced block opens.
+  // A mark that has a block to end gets no separator. It ends the innermost block, and otherwise
+  // just those in its bracket that are right of a line that it starts.
+  claim if is_marked_ending {
+    not result.separates and every at, block in before.blocks {
+      (at >= @depth())
+        == ((at == before.depth() - 1 and not is_introduced)
+          or (not is_same_line and block.nesting == nesting and block.column > position.column))
+    }
+  }
+
+  // Otherwise, in mid-line, on a deeper line or in a bracket with no block, all that can happen is
+  // that an introduced block opens.
   claim if is_laid_out and (is_same_line or is_deeper) {
     result == Gap { opens: before.introduced is :block | :optional_block }
   }

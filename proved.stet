@@ -96,10 +96,11 @@ spec fn open_brackets(items: [Item<AnyToken>]) -> [OpenBracket] {
   rules.brackets_after(brackets, Token { position: token.position, role: token.role })
 }
 
-// A caller who marks no token to work in brackets gets the output that there was before the marks,
-// whichever tokens are dividers.
+// A caller who marks no token to work in brackets or to end a block gets the output that there was
+// before the marks, whichever tokens are dividers.
 pub fn insert_unmarked_blocks(take tokens: List<AnyToken>) -> Output<AnyToken> {
-  claim if not has_mark(described(old tokens)) {
+  claim if not has_bracket_mark(described(old tokens))
+      and not has_ending_mark(described(old tokens)) {
     identical(result.items, unmarked_rules.items(old tokens, described(old tokens)))
       and result.faults == unmarked_rules.faults(described(old tokens))
   } by {
@@ -111,7 +112,7 @@ pub fn insert_unmarked_blocks(take tokens: List<AnyToken>) -> Output<AnyToken> {
 
 // A caller who's told of no fault can trust the output.
 pub fn insert_trusted_blocks(take tokens: List<AnyToken>) -> Output<AnyToken> {
-  spec is_marked = has_mark(described(old tokens))
+  spec is_marked = has_bracket_mark(described(old tokens))
 
   // Each kind of bracket balances. Unless a token is marked to work in brackets, nothing is
   // inserted between an opener and its closer.
@@ -135,7 +136,11 @@ pub fn insert_trusted_blocks(take tokens: List<AnyToken>) -> Output<AnyToken> {
   insert_any_blocks(tokens)
 }
 
-spec fn has_mark(tokens: [Token]) -> Bool { tokens.any(token => token.role.works_in_brackets) }
+spec fn has_bracket_mark(tokens: [Token]) -> Bool {
+  tokens.any(token => token.role.works_in_brackets)
+}
+
+spec fn has_ending_mark(tokens: [Token]) -> Bool { tokens.any(token => token.role.ends_block) }
 
 // How many more openers than closers of this kind there are.
 spec fn surplus(items: [Item<AnyToken>], kind: BracketKind) -> Int {
@@ -159,7 +164,7 @@ proof fn whole_output_keeps_brackets(tokens: [AnyToken], kind: BracketKind) {
   require rules.faults(described(tokens)).is_empty()
 
   spec items = rules.items(tokens, described(tokens))
-  spec is_marked = has_mark(described(tokens))
+  spec is_marked = has_bracket_mark(described(tokens))
 
   claim keeps_brackets(items, kind, is_marked) and surplus(items, kind) == 0
 
@@ -174,7 +179,7 @@ proof fn whole_output_keeps_brackets(tokens: [AnyToken], kind: BracketKind) {
 
 proof fn output_so_far_keeps_brackets(tokens: [AnyToken], kind: BracketKind, is_marked: Bool) {
   require rules.faults_so_far(described(tokens)).is_empty()
-  require is_marked or not has_mark(described(tokens))
+  require is_marked or not has_bracket_mark(described(tokens))
 
   spec items = rules.items_so_far(tokens, described(tokens))
 
@@ -210,7 +215,7 @@ spec fn is_plain(context: Context) -> Bool {
 }
 
 proof fn unmarked_brackets_are_plain(tokens: [Token]) {
-  require not has_mark(tokens)
+  require not has_bracket_mark(tokens)
 
   claim is_plain(rules.context(tokens))
 
@@ -249,7 +254,7 @@ proof fn insertion_keeps_brackets(
 }
 
 // A line that's aligned with a block's first line is in that block, whatever is nested between
-// them.
+// them, unless a mark ends the block.
 pub proof fn aligned_lines_share_a_block(tokens: [Token], first: Int, later: Int) {
   require 0 < first < later < tokens.size
   require starts_line(tokens, first) and depth_after(tokens, first) > depth_after(tokens, first - 1)
@@ -260,6 +265,9 @@ pub proof fn aligned_lines_share_a_block(tokens: [Token], first: Int, later: Int
   require every at in first..=later {
     not ends_or_divides(tokens, at, nesting_before(tokens, first))
   }
+
+  require every at in first + 1..later { not marks_end_of(tokens, at, depth_after(tokens, first)) }
+  require not tokens[later].role.ends_block
 
   claim depth_after(tokens, later) == depth_after(tokens, first)
   claim every at in first..later { depth_after(tokens, at) >= depth_after(tokens, first) } by {
@@ -284,6 +292,17 @@ spec fn ends_or_divides(tokens: [Token], at: Int, nesting: Int) -> Bool {
     or (tokens[at].role.is_divider and nesting_before(tokens, at) == nesting > 0)
 }
 
+// Whether this token is marked to end a block, and comes while the innermost is at this depth.
+spec fn marks_end_of(tokens: [Token], at: Int, depth: Int) -> Bool {
+  require 0 <= at < tokens.size
+
+  before = rules.context(tokens[..at])
+  tokens[at].role.ends_block
+    and before.depth() == depth
+    and before.introduced is :nothing | :continuation
+    and not rules.is_suspended(before.levels, before.brackets.size)
+}
+
 spec fn starts_line(tokens: [Token], at: Int) -> Bool {
   require 0 < at < tokens.size
 
@@ -304,6 +323,8 @@ proof fn block_stays_open(tokens: [Token], first: Int, last: Int) {
   require every at in first..=last {
     not ends_or_divides(tokens, at, nesting_before(tokens, first))
   }
+
+  require every at in first + 1..=last { not marks_end_of(tokens, at, depth_after(tokens, first)) }
 
   spec levels = rules.context(tokens[..last + 1]).levels
   spec depth = depth_after(tokens, first)

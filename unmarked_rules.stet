@@ -1,5 +1,6 @@
-// The rules as they were before a block could start inside brackets. They read neither mark, and
-// proved.stet shows that they still give the output when no token is marked to work in brackets.
+// The rules as they were before a block could start inside brackets. They read no mark, and
+// proved.stet shows that they still give the output when no token is marked to work in brackets
+// or to end a block.
 // Only the matching of brackets and the spelling of an insertion are shared with rules.stet.
 
 import ./offside { Fault, Introduction, Item, Position }

@@ -3,7 +3,7 @@
 part of proved
 
 proof fn whole_output_is_unchanged(tokens: [AnyToken], stream: [Token]) {
-  require tokens.size == stream.size, not has_mark(stream)
+  require tokens.size == stream.size, not has_bracket_mark(stream), not has_ending_mark(stream)
 
   claim identical(rules.items(tokens, stream), unmarked_rules.items(tokens, stream))
   claim rules.faults(stream) == unmarked_rules.faults(stream)
@@ -12,7 +12,7 @@ proof fn whole_output_is_unchanged(tokens: [AnyToken], stream: [Token]) {
 }
 
 proof fn output_so_far_is_unchanged(tokens: [AnyToken], stream: [Token]) {
-  require tokens.size == stream.size, not has_mark(stream)
+  require tokens.size == stream.size, not has_bracket_mark(stream), not has_ending_mark(stream)
 
   claim without_nesting(rules.context(stream)) == unmarked_rules.context(stream)
   claim identical(rules.items_so_far(tokens, stream), unmarked_rules.items_so_far(tokens, stream))
@@ -36,7 +36,7 @@ spec fn without_nesting(context: Context) -> unmarked_rules.Context {
 }
 
 proof fn token_is_unchanged(context: Context, token: Token) {
-  require is_plain(context), not token.role.works_in_brackets
+  require is_plain(context), not token.role.works_in_brackets, not token.role.ends_block
 
   claim context.insertion(token) == without_nesting(context).insertion(token)
   claim context.faults(token) == without_nesting(context).faults(token)
