@@ -1,9 +1,10 @@
 // This file is only here for its proofs, and the package's users can't import it.
 
-part proofs/crossing, proofs/unmarked
+part proofs/crossing, proofs/no_endings, proofs/unmarked
 
 import ./offside { Bracket, BracketKind, Filter, Item, Output, Position, Role }
 import ./rules { Context, Insertion, OpenBracket, OpenLevel, Token }
+import ./rules_before_endings
 import ./unmarked_rules
 
 pub data AnyToken { id: Int, position: Position, role: Role }
@@ -105,6 +106,18 @@ pub fn insert_unmarked_blocks(take tokens: List<AnyToken>) -> Output<AnyToken> {
       and result.faults == unmarked_rules.faults(described(old tokens))
   } by {
     whole_output_is_unchanged(old tokens, described(old tokens))
+  }
+
+  insert_any_blocks(tokens)
+}
+
+// A caller who marks no token to end a block gets the output that there was before that mark.
+pub fn insert_blocks_without_endings(take tokens: List<AnyToken>) -> Output<AnyToken> {
+  claim if not has_ending_mark(described(old tokens)) {
+    identical(result.items, rules_before_endings.items(old tokens, described(old tokens)))
+      and result.faults == rules_before_endings.faults(described(old tokens))
+  } by {
+    output_is_as_before_endings(old tokens, described(old tokens))
   }
 
   insert_any_blocks(tokens)
