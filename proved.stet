@@ -266,6 +266,24 @@ proof fn insertion_keeps_brackets(
   }
 }
 
+// In mid-line, the mark never closes more than one block, and one that was just introduced is that
+// one. A closer or a divider in brackets may close more, but just those that it would unmarked.
+pub proof fn mark_closes_one_block_at_most(tokens: [Token], at: Int) {
+  require 0 < at < tokens.size, not starts_line(tokens, at)
+
+  spec before = rules.context(tokens[..at])
+  spec token = tokens[at]
+  spec unmarked = Token { ..token, role: Role { ..token.role, ends_block: false } }
+  spec inserted = before.insertion(token)
+  spec ends_all = nesting_before(tokens, at) > 0
+    and (token.role.is_divider or token.role.bracket is some(:close(_)))
+
+  claim if ends_all { inserted == before.insertion(unmarked) } else { inserted.closes <= 1 }
+  claim if not ends_all and before.introduced is :block | :optional_block {
+    inserted.closes == Int(inserted.opens and token.role.ends_block)
+  }
+}
+
 // A line that's aligned with a block's first line is in that block, whatever is nested between
 // them, unless a mark ends the block.
 pub proof fn aligned_lines_share_a_block(tokens: [Token], first: Int, later: Int) {
