@@ -29,7 +29,5 @@ The owner has settled these:
 The ticket for blocks in brackets left this to the builder:
 - A divider acts before its own bracket does. So one that's also an opener ends the blocks of the bracket around it, and one that's also a closer ends only those of the brackets that it ends.
 
-The ticket for words that end a block left these to the builder:
-- In a bracket, such a token can only end that bracket's own blocks, since rules 4 and 8 outrank the ticket's "innermost open block". So the mark does nothing in `let a = (b in c)`. Like any line in a bracket, it's never left of the top level there.
-- In a bracket, the mark adds nothing to a closer or a divider, which still ends all of the bracket's blocks, even in mid-line.
-- The mark acts before the token's own bracket and introduction. So once a token has ended a bracket's last block, it only starts another if it works in brackets.
+The ticket for words that end a block left this to the builder:
+- The mark acts before the token's own bracket does. So a marked opener ends a block around it, and none inside it.

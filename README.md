@@ -59,9 +59,10 @@ A line is measured against its block, and not against a continuation line above 
 | `introduces: :optional_block` | A block may follow. If none does, nothing is inserted for it. |
 | `introduces: :continuation` | If the token ends a line, a level line after it gets no separator, as with a trailing `+`. |
 | `continues_line: true` | If the token starts a line, that line gets no separator, as with `else`. Its column still counts, so it can close blocks, start one or fall between two levels. |
-| `bracket: :open(kind)` or `:close(kind)` | A bracket suspends the layout. Until it has a block of its own, columns are ignored in it, and so is an unmarked `introduces` there or on its opener, with no fault. The kind is any byte that's the same for an opener and its closer. |
+| `bracket: :open(kind)` or `:close(kind)` | A bracket suspends the layout. Until it has a block of its own, columns are ignored in it, and so is an `introduces` there or on its opener that isn't marked to work in brackets, with no fault. The kind is any byte that's the same for an opener and its closer. |
 | `works_in_brackets: true` | Marks a token whose block, required or optional, starts even where the layout is suspended. It does nothing on any other token. |
 | `is_divider: true` | Ends the blocks of the innermost open bracket, as the comma between arguments does. It does nothing outside brackets. |
+| `ends_block: true` | Ends a block just before the token, as `in` does after `let`. See "Words that end a block". |
 
 A role may set several fields. Leave comments and newlines out of the stream, since they'd be laid out like any token. If a token spans lines, give its Position a `last_line`. Neighbors with the same line number are on one line, so if you join files, keep their numbers apart. What a tab is worth is up to your lexer.
 
@@ -94,6 +95,29 @@ Columns are then ignored again, and the bracket may go on to hold another block.
 - The filter can't tell a comma in a statement from one between arguments, so every divider ends its bracket's blocks. In `f(do return a, b)`, the block ends after `a`.
 - Nor can it tell a badly indented line from the next argument, so any line left of the outermost block ends it, with no fault.
 
+### Words that end a block
+Give `let` the role `Role { introduces: :block }`, and `in` the role `Role { ends_block: true }`. Then
+
+```text
+x = let a = 1
+        b = let c = 2 in c
+    in a
+y
+```
+
+gives `x = let < a = 1 ; b = let < c = 2 > in c > in a ; y`. For a token with this mark, these rules replace those for level, shallower and deeper lines:
+- **In mid-line,** the innermost block closes just before it.
+- **If it starts a line,** every block whose column is right of the token's closes instead. If there's no such block, the innermost one closes.
+- It gets no separator, and is never between levels. Outside brackets, a line that it starts left of the top level is still reported, and moves the top level.
+- **Right after an introducer,** that block counts as the innermost, and is among those closed whatever the columns. A required one is inserted empty and reported missing, and an optional one gets nothing.
+- **Right after a trailing continuation,** that continuation is reported missing.
+
+Where there's no block that it can end, the token is laid out as if it didn't have the mark. It may also introduce a block, as `else` does, which starts after it in the usual way.
+
+**In brackets,** the mark only ends the innermost bracket's own blocks, so it works in a callback's body, and does nothing in `let a = (b in c)`. It adds nothing to a closer or a divider there. An `else` that ends a bracket's last block needs `works_in_brackets` to start its own.
+
+**Limit.** The filter can't tell which introducer an `in` belongs to. In `let a = do b in a`, only the block of `do` ends, which gives `let < a = do < b > in a >`, with no fault.
+
 ## Faults
 The filter never fails, and its output is balanced even if there are faults, so check `output.faults` before you trust the structure. Each has a `problem` and a `position`, and prints as a message. They're in the order that they were found, which isn't always that of their lines: an unclosed bracket is only found when a bracket around it closes or the input ends.
 
@@ -101,7 +125,7 @@ The filter never fails, and its output is balanced even if there are faults, so 
 |-|-|-|
 | `:between_levels` | A line falls between two enclosing levels. | It's read as if it were level with the deeper one. |
 | `:left_of_top_level` | A line is shallower than the top level. | The top level moves out to its column. |
-| `:missing_block` | Nothing deeper follows a token that needs a block, or its bracket's blocks end there. | An empty block is inserted. |
+| `:missing_block` | Nothing deeper follows a token that needs a block, or its bracket's blocks end there, or the next token ends that block. | An empty block is inserted. |
 | `:missing_continuation` | A block or the input ends where a line should go on. | The line ends. |
 | `:unclosed_bracket` | An opener has no closer. | It lasts until a bracket around it closes, or the input ends. |
 | `:unopened_bracket` | A closer is outside all brackets. | It's an ordinary token. |
@@ -112,22 +136,24 @@ These hold for any list of tokens, with any positions and roles:
 - Removing the inserted items gives back your tokens, in order.
 - Every open has its close, and no close comes before its open.
 - `insert_blocks` returns without a panic, as long as your two functions do and memory doesn't run out. The package has no unproved guard.
-- The items are exactly those that "The layout" describes, with the recovery in "Faults". That includes each block's column, which closer ends which bracket, and where the blocks in a bracket start and end.
+- The items are exactly those that "The layout" describes, with the recovery in "Faults". That includes each block's column, which closer ends which bracket, where the blocks in a bracket start and end, and which blocks a word ends.
 - The faults are exactly those in the table, each with its position, in the order that they were found. So every unmatched bracket, early end and line between two levels is reported, and input that has none of the table's problems gets no fault.
 
 All but the third are also proved of `push` and `finish`, for a stream that you finish. They only ever add to the output, so a fault stays once it's there. However you mix the two, no close comes before its open, and nothing of a finished stream affects the next.
 
 "Exactly" means by rules.stet, which writes those two sections out as definitions over your tokens, and shares no code with the filter. It could share a mistake, so proved.stet also proves these, which don't restate it:
 - Blocks and brackets never cross, however broken the input. A block that opens inside a bracket closes before that bracket ends, and until then no block outside it is closed or separated. An unclosed bracket counts as ending just after its own blocks close, ahead of the outer closer or the end of the input. Which closer ends which bracket is taken from rules.stet.
-- If no token is marked to work in brackets, the items and faults are exactly those of the rules from before there were marks, dividers or not. unmarked_rules.stet keeps those rules, and shares only the matching of brackets and the order of inserted items with rules.stet.
+- In mid-line, the mark that ends a block never closes more than one. A closer or a divider in brackets may close more, but just those that it would without the mark.
+- If no token is marked to end a block, the items and faults are exactly those of the rules from before that mark. rules_before_endings.stet keeps those rules, and shares with rules.stet only helpers that the mark didn't change, such as those that match brackets and report a missing block.
+- If no token is marked to work in brackets or to end a block, the items and faults are exactly those of the rules from before there were marks, dividers or not. unmarked_rules.stet keeps those rules, and shares only the matching of brackets and the order of inserted items with rules.stet.
 - If there's no fault, each kind of bracket balances. If no token is marked to work in brackets either, nothing is inserted where your openers of a kind outnumber their closers.
 - If there's no fault, the last token doesn't need a block or a continuation.
-- If a block starts on a new line, a later line in the same column is in that block, as long as it's in no further bracket and no token between them is further left. For a block in a bracket, that lasts until the bracket's next divider or its end.
+- If a block starts on a new line, a later line in the same column is in that block, as long as it's in no further bracket and no token between them is further left. For a block in a bracket, that lasts until the bracket's next divider or its end. It leaves out a later line whose first token is marked to end a block, and stops once such a token finds that block innermost.
 
 **Where the proofs stop.** They're checked for the tokens of the demos and the large test, and for a token that carries any position and role (proved.stet). The claims that the whole list's output is exact call your two functions, so they only cover functions that have no effects. Nothing is proved of your lexer's positions and roles. To rely on a claim for your own types, put one on your function that calls the package.
 
 ## What's only tested
-- **Linear time.** test/large.stet runs thirteen shapes through both interfaces, including those that would be quadratic for a filter that searched its stacks. It goes from two thousand tokens to two million, and fails if the processor time for a token grows more than tenfold. So it would miss a slow shape that isn't there, or a factor as small as a logarithm. Two million tokens take about a tenth of a second.
+- **Linear time.** test/large.stet runs sixteen shapes through both interfaces, including those that would be quadratic for a filter that searched its stacks. It goes from two thousand tokens to two million, and fails if the processor time for a token grows more than tenfold. So it would miss a slow shape that isn't there, or a factor as small as a logarithm. Two million tokens take about a tenth of a second.
 - **That rules.stet says what was meant.** The filter is compared with examples, with a slow model (the order of faults included), and with generated programs of known structure, which have to give that structure and no fault.
 - **The faults' messages,** and that each of your functions is called once for each token, in order.
 - **Adding the package.** test/user.sh adds it to a new program, fails if the user is warned of anything unproved, and runs the first example above.

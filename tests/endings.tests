@@ -41,6 +41,11 @@ test "a word under its introducer isn't between levels" {
   expect layout("x = let a = 1\n        b = 2\n    in a\ny") == "x = let < a = 1 ; b = 2 > in a ; y"
 }
 
+test "the README's example" {
+  expect layout("x = let a = 1\n        b = let c = 2 in c\n    in a\ny")
+    == "x = let < a = 1 ; b = let < c = 2 > in c > in a ; y"
+}
+
 test "a word may end one block and introduce another" {
   expect layout("do\n  if p then a else b\n  if q then c\n  else d\n  e")
     == "do < if p then < a > else < b > ; if q then < c > else < d > ; e >"
