@@ -191,12 +191,16 @@ fn Layout.end_blocks(edit self, nesting: Size, edit faults: List<Fault>) -> Gap 
 
 // Whether a block is open or was just introduced, with no bracket open inside it.
 fn Layout.has_block_to_end(self) -> Bool {
+  claim result == @context().has_block_to_end()
+
   @introduced is :block | :optional_block or not (@blocks.is_empty() or @is_suspended())
 }
 
 // Ends the innermost block. A token that starts a line also ends any others that are right of it.
 fn Layout.end_by_mark(edit self, position: Position, edit faults: List<Fault>) -> Gap {
   require @has_block_to_end()
+
+  claim @depth() == (old self).context().left_by_mark(position)
 
   previous = @previous else return Gap {}
   is_new_line = starts_line(previous, position)

@@ -89,13 +89,15 @@ pub spec fn Context.placement(self, token: Token) -> Placement {
     if token.role.is_divider { return :ends_blocks(nesting - 1) }
   }
 
-  if token.role.ends_block and @has_block_to_end() { return :ends_by_mark(@left_by_mark(token)) }
+  if token.role.ends_block and @has_block_to_end() {
+    return :ends_by_mark(@left_by_mark(token.position))
+  }
 
   // A line belongs to the outermost of its own bracket's levels that it isn't deeper than, unless
   // it's left of them all.
   column = token.position.column
   found = @levels.find_where(level => level.nesting == nesting and column <= level.column)
-  if @is_new_line(token) and found is some(depth) {
+  if @is_new_line(token.position) and found is some(depth) {
     is_left_of_all = @levels.all(level => level.nesting != nesting or column < level.column)
     return if nesting > 0 and is_left_of_all {
       :ends_blocks(nesting - 1)
@@ -107,8 +109,8 @@ pub spec fn Context.placement(self, token: Token) -> Placement {
   if @introduced is :block | :optional_block { :starts_block } else { :carries_on }
 }
 
-pub spec fn Context.is_new_line(self, token: Token) -> Bool {
-  @previous is some(previous) and token.position.line != (previous.last_line else previous.line)
+pub spec fn Context.is_new_line(self, position: Position) -> Bool {
+  @previous is some(previous) and position.line != (previous.last_line else previous.line)
 }
 
 // A mark can end a block that's open or was just introduced, unless a bracket is open inside it.
@@ -119,18 +121,18 @@ pub spec fn Context.has_block_to_end(self) -> Bool {
 
 // How many blocks a marked token leaves open. If it starts a line, it ends those in its bracket
 // that are right of it. Failing that, it ends the innermost, which may be one just introduced.
-pub spec fn Context.left_by_mark(self, token: Token) -> Int {
-  column = token.position.column
+pub spec fn Context.left_by_mark(self, position: Position) -> Int {
+  column = position.column
   found = @levels.find_where(level => level.nesting == @brackets.size and column < level.column)
-  if @is_new_line(token) and found is some(depth) { return max(depth - 1, 0) }
+  if @is_new_line(position) and found is some(depth) { return max(depth - 1, 0) }
   if @introduced is :block | :optional_block { @depth() } else { @depth() - 1 }
 }
 
-pub spec fn Context.is_left_of_top_level(self, token: Token) -> Bool {
-  @is_new_line(token)
+pub spec fn Context.is_left_of_top_level(self, position: Position) -> Bool {
+  @is_new_line(position)
     and @brackets.is_empty()
     and @levels.first() is some(top)
-    and token.position.column < top.column
+    and position.column < top.column
 }
 
 pub spec fn Context.insertion(self, token: Token) -> Insertion {
@@ -188,7 +190,7 @@ pub spec fn Context.levels_after(self, token: Token) -> [OpenLevel] {
   match @placement(token) {
     // A line to the left of the top level moves it.
     :first | :starts_line(0) => [own]
-    :ends_by_mark(_) if @is_left_of_top_level(token) => [own]
+    :ends_by_mark(_) if @is_left_of_top_level(token.position) => [own]
     :starts_line(depth) | :ends_by_mark(depth) => @levels.first_items(depth + 1)
     :ends_blocks(nesting) => within(@levels, nesting)
     // A block has its first token's column, but is never shallower than the block around it, unless
@@ -212,7 +214,7 @@ pub spec fn Context.line_faults(self, token: Token) -> [Fault] {
   if @placement(token) is :ends_blocks(_) { return @unfinished(true) }
   position = token.position
   if @placement(token) is :ends_by_mark(_) {
-    if not @is_left_of_top_level(token) { return @unfinished(true) }
+    if not @is_left_of_top_level(position) { return @unfinished(true) }
     return @unfinished(true) + [Fault { problem: :left_of_top_level, position }]
   }
 
