@@ -137,20 +137,28 @@ These hold for any list of tokens, with any positions and roles:
 - Every open has its close, and no close comes before its open.
 - `insert_blocks` returns without a panic, as long as your two functions do and memory doesn't run out. The package has no unproved guard.
 - The items are exactly those that "The layout" describes, with the recovery in "Faults". That includes each block's column, which closer ends which bracket, where the blocks in a bracket start and end, and which blocks a word ends.
-- The faults are exactly those in the table, each with its position, in the order that they were found. So every unmatched bracket, early end and line between two levels is reported, and input that has none of the table's problems gets no fault.
+- The faults are exactly those in the table, each with its position, in the order that they were found. So every unmatched bracket and early end is reported, and input that has none of the table's problems gets no fault.
 
-All but the third are also proved of `push` and `finish`, for a stream that you finish. They only ever add to the output, so a fault stays once it's there. However you mix the two, no close comes before its open, and nothing of a finished stream affects the next.
+A line between two levels is reported too, unless it starts with a word that ends a block, or with a closer or a divider in brackets. Nor is a line reported for being left of a bracket's outermost block. So a badly indented line of those kinds can end blocks with no fault.
 
-"Exactly" means by rules.stet, which writes those two sections out as definitions over your tokens, and shares no code with the filter. It could share a mistake, so proved.stet also proves these, which don't restate it:
-- Blocks and brackets never cross, however broken the input. A block that opens inside a bracket closes before that bracket ends, and until then no block outside it is closed or separated. An unclosed bracket counts as ending just after its own blocks close, ahead of the outer closer or the end of the input. Which closer ends which bracket is taken from rules.stet.
-- In mid-line, the mark that ends a block never closes more than one. A closer or a divider in brackets may close more, but just those that it would without the mark.
-- If no token is marked to end a block, the items and faults are exactly those of the rules from before that mark. rules_before_endings.stet keeps those rules, and shares with rules.stet only helpers that the mark didn't change, such as those that match brackets and report a missing block.
-- If no token is marked to work in brackets or to end a block, the items and faults are exactly those of the rules from before there were marks, dividers or not. unmarked_rules.stet keeps those rules, and shares only the matching of brackets and the order of inserted items with rules.stet.
-- If there's no fault, each kind of bracket balances. If no token is marked to work in brackets either, nothing is inserted where your openers of a kind outnumber their closers.
-- If there's no fault, the last token doesn't need a block or a continuation.
-- If a block starts on a new line, a later line in the same column is in that block, as long as it's in no further bracket and no token between them is further left. For a block in a bracket, that lasts until the bracket's next divider or its end. It leaves out a later line whose first token is marked to end a block, and stops once such a token finds that block innermost.
+All but the third rule are also proved of `push` and `finish`, for a stream that you finish. They only ever add to the output, so a fault stays once it's there. However you mix the two, no close comes before its open, and nothing of a finished stream affects the next.
 
-**Where the proofs stop.** They're checked for the tokens of the demos and the large test, and for a token that carries any position and role (proved.stet). The claims that the whole list's output is exact call your two functions, so they only cover functions that have no effects. Nothing is proved of your lexer's positions and roles. To rely on a claim for your own types, put one on your function that calls the package.
+"Exactly" means by rules.stet, which writes "The layout" and "Faults" out as definitions, and shares no code with the filter. The two could still share a mistake, so proved.stet proves these as well:
+- **Blocks and brackets never cross,** however broken the input. A block that opens inside a bracket closes before that bracket ends, and until then no block outside it is closed or separated. An unclosed bracket counts as ending just after its own blocks close.
+- **In mid-line, `ends_block` never closes more than one block.** A closer or a divider in brackets may close more, but just those that it would without the mark.
+- **A mark that you don't use changes nothing.** If no token has `ends_block`, the items and faults are those of the rules from before that mark (rules_before_endings.stet). If none has `works_in_brackets` either, they're those from before both marks, dividers or not (unmarked_rules.stet).
+- **If there's no fault,** each kind of bracket balances, and the last token doesn't need a block or a continuation. If also no token has `works_in_brackets`, nothing is inserted inside brackets.
+- **Aligned lines share a block.** If a block starts on a new line, a later line in the same column is in that block, unless:
+  - a token between them is further left
+  - the later line is inside a further bracket, or starts with a token that has `ends_block`
+  - a token with `ends_block` has come while that block was the innermost
+  - the block is in a bracket, and that bracket has ended or had a divider
+
+**Where the proofs stop.**
+- Nothing is proved of your lexer's positions and roles.
+- That the output of `insert_blocks` is exact is only proved if your two functions have no effects.
+- The second list isn't wholly independent of rules.stet. It takes from there which closer ends which bracket. The older rules also share some helpers with it, such as the order of inserted items, so a mistake in one of those would be in both.
+- The proofs are checked for the tokens of the demos and the large test, and for a token that carries any position and role. To have the first three rules checked for your own token type, claim them on your function that calls the package, with `offside.original_tokens`, `offside.is_nested` and `never panics`. The definitions behind the other rules are private to the package.
 
 ## What's only tested
 - **Linear time.** test/large.stet runs sixteen shapes through both interfaces, including those that would be quadratic for a filter that searched its stacks. It goes from two thousand tokens to two million, and fails if the processor time for a token grows more than tenfold. So it would miss a slow shape that isn't there, or a factor as small as a logarithm. Two million tokens take about a tenth of a second.
