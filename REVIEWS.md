@@ -40,3 +40,34 @@ These follow the tickets, so they aren't bugs. But each gives a structure that t
      e)
    ```
    gives `f ( do < a ; b > , c d e )`.
+
+## 2027-01-06, of 36b9b78: no bug found
+The last review used generated streams, so this one used real programs, and other ways of calling the package. All of it ran from separate programs that add the package.
+- **Real programs.** All 1,781 files of Python 3.11's library that parse (4.3 million tokens) got the blocks and statements that Python's own tokenizer finds, with no fault. That held with `else`, `elif`, `except` and `finally` as `continues_line` and as `ends_block`, in a normal build and a `--dev` one.
+- **Cut short.** 13,830 cuts of those files each gave the whole file's items up to the cut, and then just the closes and faults that were due.
+- **One line misindented,** 11,414 times. With `continues_line`, every line that Python says matches no level, and every block that it says is missing, was reported. No edit that Python accepts got a fault. With `ends_block`, 257 of the 4,050 that match no level weren't reported, which is the last review's second limit.
+- **One program inside another.** 168 of the files kept their structure when joined to themselves, and as two callbacks in one call, left of, level with and right of the block around it. Commas weren't dividers there.
+- **Odd token types** came back intact and got the same layout: an empty record, optionals, a tree, 4 KB arrays, and the filter's own output. Two filters used in turn didn't disturb each other, nor did one inside another's `role_of`.
+- **Long and many streams.** The peak memory was the same for a million tokens and for 100 million, with the output emptied as it went. Those took 4 seconds, and ten million streams of three tokens took 1.5.
+- **The demos** handled empty input, CR LF and blank lines, and a program that adds the package passed `stet release`.
+
+### For the owner to decide
+These follow the tickets and NOTES.md, so they aren't bugs. The first two use the roles in "Let a word end a block".
+
+1. **An ordinary `else if` chain is refused, if `else` introduces a block.** That block takes the column of `if`, so a body has to be further right than `if` is.
+   ```text
+   if p then
+     a
+   else if q then
+     b
+   else
+     c
+   ```
+   gives `if p then < a > else < if q then < > ; b > else < c >`, with a missing block at 3:11 and a line between levels at 4:3. A lexer can avoid it by letting an `else` before `if` introduce nothing. README.md offers `else` as a word that ends one block and introduces another, and doesn't mention this.
+2. **An optional block that isn't there uses up the mark, with no fault.** `let a = f with in a` gives `let < a = f with in a >`. So `let` swallows `in a`, though it's the only block in the output.
+3. **Columns that count bytes can end a callback, with no fault.** demo/compiler.stet says that it counts them so, and a user may copy its lexer. There,
+   ```text
+   f("é", do a
+             b)
+   ```
+   gives `f ( " é " , do { a } b )`, and with `e` for `é` it gives `do { a ; b }`. README.md leaves tabs to the lexer, but doesn't say that a block in mid-line needs columns that count characters.
