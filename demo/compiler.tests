@@ -20,3 +20,16 @@ test "a program that ends early is still balanced" {
 }
 
 test "a character outside ASCII is one token" { expect with_braces("a × b\nc") == "a × b ; c" }
+
+test "a callback may start after a character of two bytes" {
+  expect with_braces("f(é, do a\n        b)") == `f ( é , do { a ; b } )`
+}
+
+test "a block may start after a sign of two bytes" {
+  expect with_braces("x × y: a\n       b\nc") == `x × y : { a ; b } ; c`
+}
+
+test "a fault's column counts characters" {
+  expect with_braces("€ 😀 (a").lines()
+    == ["€ 😀 ( a", "error: line 1, column 5: this bracket is never closed"]
+}
