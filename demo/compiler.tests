@@ -33,3 +33,53 @@ test "a fault's column counts characters" {
   expect with_braces("€ 😀 (a").lines()
     == ["€ 😀 ( a", "error: line 1, column 5: this bracket is never closed"]
 }
+
+test "each token is at its column, counting characters" (source: Text) {
+  lines = source.lines()
+  for token in lex(source) {
+    characters = lines[token.line - 1].char_list()
+    expect characters[token.column - 1..]
+      .map(character => "{character}")
+      .join("")
+      .starts_with(token.text)
+  }
+}
+
+// Signs with no role, of one to four bytes. One is wide, and one combines with its neighbor.
+table Sign | spelling: Str {
+  star     | "*"
+  times    | "×"
+  euro     | "€"
+  face     | "😀"
+  accent   | "\u{301}"
+}
+
+type Indent = Int where 0 <= it <= 12
+type Piece = sign(Sign) | word | space | colon | callback | comma | opener | closer | line(Indent)
+
+fn write(pieces: [Piece]) -> Text {
+  pieces
+    .map(piece => match piece {
+      :sign(sign) => "{sign.spelling}"
+      :word => "a"
+      :space => " "
+      :colon => ":"
+      :callback => " do "
+      :comma => ","
+      :opener => "("
+      :closer => ")"
+      :line(indent) => "\n" + " ".repeat(indent)
+    })
+    .join("")
+}
+
+fn with_stars(text: Str) -> Text {
+  var plain: Text = text
+  for sign in Sign.all { plain = plain.replace(sign.spelling, "*") }
+  plain
+}
+
+test "the size of a sign moves no inserted token and no fault" (pieces: List<Piece>) {
+  source = write(pieces)
+  expect with_stars(with_braces(source)) == with_braces(with_stars(source))
+}
