@@ -16,6 +16,7 @@ None.
 10. A token that's marked to end a block closes the innermost one, and gets no separator. If it starts a line, it closes every block right of it instead, if there is one. A block that was just introduced counts as the innermost, and is always among those closed. Where there's no block that it can end, the mark does nothing.
 11. If none of my tokens is marked to end a block, I get exactly the items and faults that I got before there was that mark.
 12. In mid-line, that mark never closes more than one block.
+13. In the compiler demo, each code point takes one column. So if I swap one sign that has no role for another of a different size in bytes, no inserted token and no fault moves. A long line still takes linear time.
 
 ## Other rules
 The owner has settled these:

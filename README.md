@@ -64,7 +64,9 @@ A line is measured against its block, and not against a continuation line above 
 | `is_divider: true` | Ends the blocks of the innermost open bracket, as the comma between arguments does. It does nothing outside brackets. |
 | `ends_block: true` | Ends a block just before the token, as `in` does after `let`. See "Words that end a block". |
 
-A role may set several fields. Leave comments and newlines out of the stream, since they'd be laid out like any token. If a token spans lines, give its Position a `last_line`. Neighbors with the same line number are on one line, so if you join files, keep their numbers apart. What a tab is worth is up to your lexer.
+A role may set several fields. Leave comments and newlines out of the stream, since they'd be laid out like any token. If a token spans lines, give its Position a `last_line`. Neighbors with the same line number are on one line, so if you join files, keep their numbers apart.
+
+A block that starts in mid-line needs columns that count characters, and not bytes. Otherwise an `é` before it shifts its column, and the line under it can leave the block with no fault. The lexer in demo/compiler.stet gives each Unicode code point one column. What a wide character, a combining mark or a tab is worth is up to your lexer.
 
 ### Blocks in brackets
 To lay out a callback, give its `do` the role `Role { introduces: :block, works_in_brackets: true }`, and give the comma `Role { is_divider: true }`. With `<` for an open, `>` for a close and `;` for a separator,
@@ -164,4 +166,5 @@ All but the third rule are also proved of `push` and `finish`, for a stream that
 - **Linear time.** test/large.stet runs sixteen shapes through both interfaces, including those that would be quadratic for a filter that searched its stacks. It goes from two thousand tokens to two million, and fails if the processor time for a token grows more than tenfold. So it would miss a slow shape that isn't there, or a factor as small as a logarithm. Two million tokens take about a tenth of a second.
 - **That rules.stet says what was meant.** The filter is compared with examples, with a slow model (the order of faults included), and with generated programs of known structure, which have to give that structure and no fault.
 - **The faults' messages,** and that each of your functions is called once for each token, in order.
+- **The compiler demo's columns.** Generated text has each token at its column, and generated programs keep their items and faults when a sign is swapped for one of another size. A line of a million signs has to be lexed within a test's time limit.
 - **Adding the package.** test/user.sh adds it to a new program, fails if the user is warned of anything unproved, and runs the first example above.

@@ -9,6 +9,7 @@ import ./rules { Context, Insertion, Token }
 must only panic explicitly
 
 // Where a token starts. Lines and columns are only compared, so they may count from 0 or from 1.
+// A block that starts in mid-line needs columns that count characters, and not bytes.
 pub data Position {
   line: Int,
   column: Int,

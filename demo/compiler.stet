@@ -26,16 +26,22 @@ const callback = """
 
 const word_bytes = ascii_set_where(byte => byte.is_letter() or byte.is_digit())
 
-// A token is a word, or any other single character. Columns count bytes. It expects spaces and not
-// tabs, and would take a tab for a token.
+// A token is a word, or any other single character. Each code point takes one column, whatever its
+// size in bytes, so that a line can be level with a block that starts in mid-line. It expects
+// spaces and not tabs, and would take a tab for a token.
 fn lex(source: Str) -> List<Token> {
   var tokens = List<Token>()
   for index, line in source.lines() {
     var start = line.skip(0, " ")
+    var column = start + 1
     while line.decode_char(start) is some((_, char_size)) {
       end = max(line.skip(start, word_bytes), start + char_size)
-      tokens.push(Token { text: line[start..end], line: index + 1, column: start + 1 })
-      start = line.skip(end, " ")
+      tokens.push(Token { text: line[start..end], line: index + 1, column })
+
+      // Counting from the start of the line for each token would take quadratic time.
+      next = line.skip(end, " ")
+      column += line[start..next].char_count()
+      start = next
     }
   }
 

@@ -34,6 +34,11 @@ test "a fault's column counts characters" {
     == ["€ 😀 ( a", "error: line 1, column 5: this bracket is never closed"]
 }
 
+// A lexer that counted each column from the start of the line would run out of time.
+test "a long line outside ASCII takes linear time" {
+  expect lex("é ".repeat(1_000_000)).last()?.column == 1_999_999
+}
+
 test "each token is at its column, counting characters" (source: Text) {
   lines = source.lines()
   for token in lex(source) {

@@ -12,7 +12,7 @@ pub fn words(source: Str) -> List<Word> {
         found.push(Word { text: part, position: Position { line, column } })
       }
 
-      column += part.size + 1
+      column += part.char_count() + 1
     }
   }
 

@@ -1,4 +1,4 @@
-// A lexer for the tests, whose tokens are words or single signs, and whose positions count from 1.
+// A lexer for tests in ASCII. Its tokens are words or single signs, and its positions count from 1.
 import offside { Filter, Output, Position, Role }
 import ./sample { Word, describe }
 
