@@ -114,11 +114,41 @@ gives `x = let < a = 1 ; b = let < c = 2 > in c > in a ; y`. For a token with th
 - **Right after an introducer,** that block counts as the innermost, and is among those closed whatever the columns. A required one is inserted empty and reported missing, and an optional one gets nothing.
 - **Right after a trailing continuation,** that continuation is reported missing.
 
-Where there's no block that it can end, the token is laid out as if it didn't have the mark. It may also introduce a block, as `else` does, which starts after it in the usual way.
+Where there's no block that it can end, the token is laid out as if it didn't have the mark. It may also introduce a block, as `else` does, which starts after it in the usual way (but see the limit on `else if` below).
 
 **In brackets,** the mark only ends the innermost bracket's own blocks, so it works in a callback's body, and does nothing in `let a = (b in c)`. It adds nothing to a closer or a divider there. An `else` that ends a bracket's last block needs `works_in_brackets` to start its own.
 
-**Limit.** The filter can't tell which introducer an `in` belongs to. In `let a = do b in a`, only the block of `do` ends, which gives `let < a = do < b > in a >`, with no fault.
+**Limits.** Positions and roles can't settle what these inputs mean, and the filter doesn't guess. Here `let`, `do`, `then` and `else` introduce a block and `with` an optional one, all five work in brackets, and `in` and `else` have the mark. Where a remedy gives one word two roles, your lexer has to record which in the token.
+
+- **An `else if` chain is refused,** since the block of `else` takes the column of `if`.
+  ```text
+  if p then
+    a
+  else if q then
+    b
+  else
+    c
+  ```
+  gives `if p then < a > else < if q then < > ; b > else < c >`, with a missing block at line 3, column 11, and line 4 between levels. Have an `else` with `if` next on its line keep its mark and introduce nothing. That gives `if p then < a > else if q then < b > else < c >`.
+- **A marked word that's one column short ends the block around it too.**
+  ```text
+  do
+      let a = 1
+     in a
+      b
+      c
+  ```
+  gives `do < let < a = 1 > > in a b c`, with no fault. Where the word starts a line, have your lexer give it `continues_line` instead of the mark. That gives `do < let < a = 1 > in a ; b ; c >`, and reports line 3 as between levels. The cost is that the word then has to be level with the block that it returns to. It can't stand under a mid-line `let`, where it's reported as between levels. Level with the block that it should end, or further right, it ends nothing, with no fault.
+- **A marked word with another use ends a block that isn't its own.**
+  ```text
+  do
+    for x in xs
+    let a = x in a
+    c
+  ```
+  gives `do < for x > in xs let < a = x > in a c`, with no fault. Have your lexer mark only the use that ends a block. That gives `do < for x in xs ; let < a = x > in a ; c >`.
+- **An optional block that isn't there uses up the mark.** `let a = f with in a` gives `let < a = f with in a >`, with no fault. The writer has to put the inner part in brackets: `let a = (f with) in a` gives `let < a = ( f with ) > in a`.
+- **The innermost block ends, whichever word introduced it.** `let a = do b in a` gives `let < a = do < b > in a >`, with no fault. Brackets help here too: `let a = (do b) in a` gives `let < a = ( do < b > ) > in a`.
 
 ## Faults
 The filter never fails, and its output is balanced even if there are faults, so check `output.faults` before you trust the structure. Each has a `problem` and a `position`, and prints as a message. They're in the order that they were found, which isn't always that of their lines: an unclosed bracket is only found when a bracket around it closes or the input ends.
@@ -166,5 +196,6 @@ All but the third rule are also proved of `push` and `finish`, for a stream that
 - **Linear time.** test/large.stet runs sixteen shapes through both interfaces, including those that would be quadratic for a filter that searched its stacks. It goes from two thousand tokens to two million, and fails if the processor time for a token grows more than tenfold. So it would miss a slow shape that isn't there, or a factor as small as a logarithm. Two million tokens take about a tenth of a second.
 - **That rules.stet says what was meant.** The filter is compared with examples, with a slow model (the order of faults included), and with generated programs of known structure, which have to give that structure and no fault.
 - **The faults' messages,** and that each of your functions is called once for each token, in order.
+- **The remedies for the limits of words that end a block.** tests/endings.tests has each of those examples, with its remedy and without.
 - **The compiler demo's columns.** Generated text has each token at its column, and generated programs keep their items and faults when a sign is swapped for one of another size. A line of a million signs has to be lexed within a test's time limit.
 - **Adding the package.** test/user.sh adds it to a new program, fails if the user is warned of anything unproved, and runs the first example above.

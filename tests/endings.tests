@@ -1,7 +1,7 @@
 // Words that end a block. Here a token is a word, a digit or a sign, and positions count from 1.
 import offside { Role }
 import ./sample { Word }
-import ./signs { layout_by }
+import ./signs { layout_by, lex }
 
 fn role_of(word: Word) -> Role {
   match word.text {
@@ -112,4 +112,85 @@ test "the mark works on an opener, and outside brackets on a closer or a divider
   expect layout_marking("(", "do do a (b)") == "do < do < a > ( b ) >"
   expect layout_marking(",", "do do a, b") == "do < do < a > , b >"
   expect layout_marking(")", "do do a) b") == "do < do < a > ) b > ! unopened_bracket 1:8"
+}
+
+// The rest are the README's limits, each without its remedy and then with it.
+
+test "brackets keep an inner block from using up the mark" {
+  expect layout("let a = do b in a") == "let < a = do < b > in a >"
+  expect layout("let a = (do b) in a") == "let < a = ( do < b > ) > in a"
+}
+
+test "brackets keep an optional block that isn't there from using up the mark" {
+  expect layout("let a = f with in a") == "let < a = f with in a >"
+  expect layout("let a = (f with) in a") == "let < a = ( f with ) > in a"
+}
+
+// Lays the source out as if its lexer had given these words another role.
+fn layout_recasting(source: Str, words: [Word], role: Role) -> Text {
+  layout_by(source, word => if words.has(word) { role } else { role_of(word) })
+}
+
+// Finds each use of a word that suits the words before it and after it on its line.
+fn uses_of(text: Str, source: Str, suits: fn([Word], [Word]) -> Bool) -> List<Word> {
+  var found = List<Word>()
+  for _, line in lex(source).group_by(word => word.position.line) {
+    for at, word in line {
+      if word.text == text and suits(line[..at], line[at + 1..]) { found.push(word) }
+    }
+  }
+
+  found
+}
+
+fn layout_with_else_if(source: Str) -> Text {
+  chained = uses_of("else", source, (_, later) => later.first()?.text == "if")
+  layout_recasting(source, chained, Role { ends_block: true })
+}
+
+test "a chain needs the else before an if to introduce nothing" {
+  source = "if p then\n  a\nelse if q then\n  b\nelse\n  c"
+  expect layout(source)
+    == "if p then < a > else < if q then < > ; b > else < c >"
+      + " ! missing_block 3:11 ! between_levels 4:3"
+
+  expect layout_with_else_if(source) == "if p then < a > else if q then < b > else < c >"
+}
+
+test "an else still introduces its block if the if is on the next line" {
+  expect layout_with_else_if("if p then a else\n  if q then b\n  c")
+    == "if p then < a > else < if q then < b > ; c >"
+}
+
+fn layout_with_leading_in(source: Str) -> Text {
+  leading = uses_of("in", source, (earlier, _) => earlier.is_empty())
+  layout_recasting(source, leading, Role { continues_line: true })
+}
+
+test "a word that's a column short is only reported if it continues a line" {
+  source = "do\n    let a = 1\n   in a\n    b\n    c"
+  expect layout(source) == "do < let < a = 1 > > in a b c"
+  expect layout_with_leading_in(source) == "do < let < a = 1 > in a ; b ; c > ! between_levels 3:4"
+}
+
+test "a word that continues a line has to be level with the block that it returns to" {
+  expect layout_with_leading_in("do\n    let a = 1\n    in a\n    b\n    c")
+    == "do < let < a = 1 > in a ; b ; c >"
+
+  under_let = "x = let a = 1\n    in a\ny"
+  expect layout(under_let) == "x = let < a = 1 > in a ; y"
+  expect layout_with_leading_in(under_let) == "x = let < a = 1 in a > ; y ! between_levels 2:5"
+
+  not_left_of_block = "let a = 1\n{" ".repeat(each(4..8))}in a"
+  expect layout(not_left_of_block) == "let < a = 1 > in a"
+  expect layout_with_leading_in(not_left_of_block) == "let < a = 1 in a >"
+}
+
+test "a word with another use needs the mark on just the use that ends a block" {
+  source = "do\n  for x in xs\n  let a = x in a\n  c"
+  expect layout(source) == "do < for x > in xs let < a = x > in a c"
+
+  in_loops = uses_of("in", source, (earlier, _) => earlier.first()?.text == "for")
+  expect layout_recasting(source, in_loops, Role {})
+    == "do < for x in xs ; let < a = x > in a ; c >"
 }
