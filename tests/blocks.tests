@@ -1,5 +1,4 @@
-import offside { Position }
-import ./sample { Word, describe, filtered, layout }
+import ./language { Word, describe, filtered, layout, word_at }
 
 test "no tokens give no items" { expect layout("") == "" }
 
@@ -35,42 +34,38 @@ test "a block may start on the line that introduces it" {
 }
 
 test "a missing block is reported, and an empty one stands in for it" {
-  expect layout("a do\nb") == "a do < > ; b ! missing_block 0:2"
-  expect layout("do\n  do\na") == "do < do < > > ; a ! missing_block 1:2"
-  expect layout("do\n  do") == "do < do < > > ! missing_block 1:2"
+  expect layout("a do\nb") == "a do < > ; b ! missing_block 1:3"
+  expect layout("do\n  do\na") == "do < do < > > ; a ! missing_block 2:3"
+  expect layout("do\n  do") == "do < do < > > ! missing_block 2:3"
 }
 
 test "an optional block leaves no trace if it's absent" {
-  expect layout("note\n  note\n  note\nnote") == "note < note ; note > ; note"
+  expect layout("with\n  with\n  with\nwith") == "with < with ; with > ; with"
 }
 
 test "a line between two levels is reported, and joins the deeper one" {
-  expect layout("do\n    a\n   b\n    c\nd") == "do < a ; b ; c > ; d ! between_levels 2:3"
+  expect layout("do\n    a\n   b\n    c\nd") == "do < a ; b ; c > ; d ! between_levels 3:4"
   expect layout("do\n    do\n        a\n  b\n  c")
-    == "do < do < a > ; b ; c > ! between_levels 3:2 ! between_levels 4:2"
+    == "do < do < a > ; b ; c > ! between_levels 4:3 ! between_levels 5:3"
 }
 
 test "a line to the left of the top level is reported, and moves it" {
-  expect layout("  a\nb do\n  c\nd") == "a ; b do < c > ; d ! left_of_top_level 1:0"
-  expect layout("  do\n    a\nb") == "do < a > ; b ! left_of_top_level 2:0"
-}
-
-fn word(text: Str, line: Int, column: Int, last_line: Int? = none) -> Word {
-  Word { text, position: Position { line, column, last_line } }
+  expect layout("  a\nb do\n  c\nd") == "a ; b do < c > ; d ! left_of_top_level 2:1"
+  expect layout("  do\n    a\nb") == "do < a > ; b ! left_of_top_level 3:1"
 }
 
 test "what follows a token that spans lines doesn't start a line" {
-  tokens = [word("text", 1, 4, last_line: 3), word("a", 3, 2), word("b", 4, 4)].list()
+  tokens = [word_at("text", 1, 4, last_line: 3), word_at("a", 3, 2), word_at("b", 4, 4)].list()
   expect describe(filtered(tokens)) == "text a ; b"
 }
 
 test "a block that starts mid-line, left of the block around it, ends at the next level line" {
   tokens: List<Word> = [
-    word("text", 1, 8, last_line: 2),
-    word("do", 2, 1),
-    word("do", 2, 4),
-    word("a", 2, 7),
-    word("b", 3, 8),
+    word_at("text", 1, 8, last_line: 2),
+    word_at("do", 2, 1),
+    word_at("do", 2, 4),
+    word_at("a", 2, 7),
+    word_at("b", 3, 8),
   ]
 
   expect describe(filtered(tokens)) == "text do < do < a > > ; b"
@@ -79,11 +74,11 @@ test "a block that starts mid-line, left of the block around it, ends at the nex
 test "lines may go backward, as after an included file, and columns may be any Int" {
   low = Int.min_value()
   high = Int.max_value()
-  tokens = [word("do", high, low), word("a", 1, high), word("b", low, low)].list()
+  tokens = [word_at("do", high, low), word_at("a", 1, high), word_at("b", low, low)].list()
   expect describe(filtered(tokens)) == "do < a > ; b"
 }
 
 test "a fault says where and what it is" {
-  expect filtered([word("do", 3, 7)]).faults.map(fault => "{fault}")
+  expect filtered([word_at("do", 3, 7)]).faults.map(fault => "{fault}")
     == ["line 3, column 7: expected an indented block after this"]
 }

@@ -1,55 +1,58 @@
-import ./sample { filtered, layout, words }
+// Brackets that hold no block. The introducer here is `:`, which doesn't work in brackets.
+import offside { Role }
+import ./language { filtered, layout, layout_where, lex, role_of }
 
 test "columns are ignored inside brackets" {
-  expect layout("do\n  a (\nb\n  [ c\n ]\n) d\n  e") == "do < a ( b [ c ] ) d ; e >"
+  expect layout(":\n  a (\nb\n  [ c\n ]\n) d\n  e") == ": < a ( b [ c ] ) d ; e >"
 }
 
 test "nothing is introduced inside brackets" {
-  expect layout("( do\n  a do )\n  b") == "( do a do ) b"
+  expect layout("( :\n  a : )\n  b") == "( : a : ) b"
   expect layout("( a + )\nb") == "( a + ) ; b"
 }
 
 test "an opener that starts a line is laid out like any token" {
-  expect layout("do\n  ( a )\n  ( b )\n( c )") == "do < ( a ) ; ( b ) > ; ( c )"
+  expect layout(":\n  ( a )\n  ( b )\n( c )") == ": < ( a ) ; ( b ) > ; ( c )"
 }
 
 test "the outermost closer may introduce a block" {
-  expect layout("a (\n  b\n):\n  c\nd") == "a ( b ): < c > ; d"
+  introducing = Role { ..role_of(")"), introduces: :block }
+  expect layout_where(")", introducing, "a (\n  b\n)\n  c\nd") == "a ( b ) < c > ; d"
 }
 
 test "input that ends inside brackets still closes its blocks" {
-  expect layout("do\n  ( [ a\nb") == "do < ( [ a b > ! unclosed_bracket 1:4 ! unclosed_bracket 1:2"
+  expect layout(":\n  ( [ a\nb") == ": < ( [ a b > ! unclosed_bracket 2:5 ! unclosed_bracket 2:3"
 }
 
 test "a closer with no opener is an ordinary token" {
-  expect layout("do\n  a )\n)") == "do < a ) > ; ) ! unopened_bracket 1:4 ! unopened_bracket 2:0"
+  expect layout(":\n  a )\n)") == ": < a ) > ; ) ! unopened_bracket 2:5 ! unopened_bracket 3:1"
 }
 
 test "a closer of the wrong kind closes the innermost bracket" {
-  expect layout("( a ]\nb") == "( a ] ; b ! 0:0 closed by 0:4"
-  expect layout("( ( ]\n)\nb") == "( ( ] ) ; b ! 0:2 closed by 0:4"
-  expect layout("[ ] ( ]\nb") == "[ ] ( ] ; b ! 0:4 closed by 0:6"
+  expect layout("( a ]\nb") == "( a ] ; b ! 1:1 closed by 1:5"
+  expect layout("( ( ]\n)\nb") == "( ( ] ) ; b ! 1:3 closed by 1:5"
+  expect layout("[ ] ( ]\nb") == "[ ] ( ] ; b ! 1:5 closed by 1:7"
 }
 
 test "a closer for an outer bracket closes those inside it" {
-  expect layout("( [ [ )\nb") == "( [ [ ) ; b ! unclosed_bracket 0:4 ! unclosed_bracket 0:2"
-  expect layout("( ( [ )\n)\nb") == "( ( [ ) ) ; b ! unclosed_bracket 0:4"
+  expect layout("( [ [ )\nb") == "( [ [ ) ; b ! unclosed_bracket 1:5 ! unclosed_bracket 1:3"
+  expect layout("( ( [ )\n)\nb") == "( ( [ ) ) ; b ! unclosed_bracket 1:5"
 }
 
 test "each kind of fault has its own message" {
-  output = filtered(words(" do\n   a +\n )\n do\n   ( ]\n  b\n["))
+  output = filtered(lex(" :\n   a +\n )\n :\n   ( ]\n  b\n["))
   expect output.faults.map(fault => "{fault}") == [
-    "line 1, column 5: expected the line to go on after this",
-    "line 2, column 1: this bracket was never opened",
-    "line 4, column 5: this bracket doesn't match the one at line 4, column 3",
-    "line 5, column 2: this line falls between two levels of indentation",
-    "line 6, column 0: this line starts to the left of the top level",
-    "line 6, column 0: this bracket is never closed",
+    "line 2, column 6: expected the line to go on after this",
+    "line 3, column 2: this bracket was never opened",
+    "line 5, column 6: this bracket doesn't match the one at line 5, column 4",
+    "line 6, column 3: this line falls between two levels of indentation",
+    "line 7, column 1: this line starts to the left of the top level",
+    "line 7, column 1: this bracket is never closed",
   ]
 }
 
 test "faults come in the order that they were found, and not in the order of their lines" {
   expect layout("(\n[\n( ) )\n)\n(\n[")
-    == "( [ ( ) ) ; ) ; ( [ ! unclosed_bracket 1:0 ! unopened_bracket 3:0"
-      + " ! unclosed_bracket 5:0 ! unclosed_bracket 4:0"
+    == "( [ ( ) ) ; ) ; ( [ ! unclosed_bracket 2:1 ! unopened_bracket 4:1"
+      + " ! unclosed_bracket 6:1 ! unclosed_bracket 5:1"
 }

@@ -1,32 +1,11 @@
-// Blocks inside brackets. Here a token is a word or a single sign, and positions count from 1.
+// Blocks inside brackets. `do` and `with` work there, and `:` doesn't.
 import offside { Filter, Output, Role }
-import ./sample { Word }
-import ./signs { layout_by, lex }
+import ./language { Word, layout, layout_by, layout_where, lex, role_of }
 
-fn role_of(word: Word) -> Role {
-  match word.text {
-    "do" => Role { introduces: :block, works_in_brackets: true }
-    "with" => Role { introduces: :optional_block, works_in_brackets: true }
-    ":" => Role { introduces: :block }
-    "," => Role { is_divider: true }
-    "+" => Role { introduces: :continuation }
-    "else" => Role { continues_line: true }
-    "(" => Role { bracket: :open('(') }
-    ")" => Role { bracket: :close('(') }
-    "[" => Role { bracket: :open('[') }
-    "]" => Role { bracket: :close('[') }
-    `{` => Role { bracket: :open('{'), introduces: :optional_block, works_in_brackets: true }
-    `}` => Role { bracket: :close('{') }
-    else => Role {}
-  }
-}
-
-fn layout(source: Str) -> Text { layout_by(source, role_of) }
-
-const callback = "each(xs, do\n  a\n  if b:\n    c\n  else:\n    d\n  )\ne"
+const callback = "each(xs, do\n  a\n  if b:\n    c\n  .or:\n    d\n  )\ne"
 
 test "a callback's body is laid out" {
-  expect layout(callback) == "each ( xs , do < a ; if b : < c > else : < d > > ) ; e"
+  expect layout(callback) == "each ( xs , do < a ; if b : < c > . or : < d > > ) ; e"
 }
 
 test "the README's callback, and its limit on dividers" {
@@ -35,12 +14,13 @@ test "the README's callback, and its limit on dividers" {
 }
 
 test "without the mark, a callback's lines run together" {
-  expect layout_by(callback, word => Role { ..role_of(word), works_in_brackets: false })
-    == "each ( xs , do a if b : c else : d ) ; e"
+  expect layout_where("do", Role { introduces: :block }, callback)
+    == "each ( xs , do a if b : c . or : d ) ; e"
 }
 
 test "the mark does nothing on a token that introduces no block" {
-  expect layout_by("f(a +)\n(b +\nc)", word => Role { ..role_of(word), works_in_brackets: true })
+  source = "f(a +)\n(b +\nc)"
+  expect layout_by(source, word => Role { ..role_of(word.text), works_in_brackets: true })
     == "f ( a + ) ; ( b + c )"
 }
 
@@ -69,11 +49,7 @@ test "a marked opener starts a block just inside itself" {
 
 test "a closer's introduction counts or not by the bracket that it returns to" {
   introducing = Role { bracket: :close('['), introduces: :block }
-  expect layout_by("([] a do [] b)", word => if word.text == "]" {
-    introducing
-  } else {
-    role_of(word)
-  }) == "( [ ] a do < [ ] < b > > )"
+  expect layout_where("]", introducing, "([] a do [] b)") == "( [ ] a do < [ ] < b > > )"
 }
 
 test "each ending reports the block or the continuation that it cuts off" {
@@ -99,7 +75,7 @@ test "a broken bracket's blocks close before it ends" {
 test "the count of open blocks includes those in brackets" {
   var filter = Filter.new(), output = Output<Word> {}, depths = List<Int>()
   for word in lex("do f(do a: b) c") {
-    filter.push(word, word.position, role_of(word), edit output)
+    filter.push(word, word.position, role_of(word.text), edit output)
     depths.push(filter.depth())
   }
 
@@ -128,14 +104,11 @@ test "outside brackets, a divider is laid out like any token" {
   expect layout("do\n  , a\n  , b\n ,") == "do < , a ; , b ; , > ! between_levels 4:2"
 }
 
-fn with_divider(word: Word, divider: Str) -> Role {
-  Role { ..role_of(word), is_divider: word.text == divider }
-}
-
 test "a divider acts before its own bracket does" {
-  expect layout_by("(do a [do b] c)", word => with_divider(word, "["))
+  source = "(do a [do b] c)"
+  expect layout_where("[", Role { ..role_of("["), is_divider: true }, source)
     == "( do < a > [ do < b > ] c )"
 
-  expect layout_by("(do a [do b] c)", word => with_divider(word, "]"))
+  expect layout_where("]", Role { ..role_of("]"), is_divider: true }, source)
     == "( do < a [ do < b > ] c > )"
 }

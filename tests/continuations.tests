@@ -1,4 +1,4 @@
-import ./sample { layout }
+import ./language { layout }
 
 test "a leading token continues the line above" {
   expect layout("a\n. b\n. c\nd") == "a . b . c ; d"
@@ -6,7 +6,7 @@ test "a leading token continues the line above" {
 }
 
 test "a leading token still closes blocks, and may introduce one" {
-  expect layout("do\n  a\nelse\n  b\nc") == "do < a > else < b > ; c"
+  expect layout("do\n  a\ncatch\n  b\nc") == "do < a > catch < b > ; c"
 }
 
 test "a leading token can be the first in a block" {
@@ -14,7 +14,7 @@ test "a leading token can be the first in a block" {
 }
 
 test "a leading token doesn't make up for a missing block" {
-  expect layout("do\nelse\n  a") == "do < > else < a > ! missing_block 0:0"
+  expect layout("do\ncatch\n  a") == "do < > catch < a > ! missing_block 1:1"
 }
 
 test "a trailing token carries its line over to the next" {
@@ -23,11 +23,11 @@ test "a trailing token carries its line over to the next" {
 }
 
 test "a line can't be carried out of its block, or past the end" {
-  expect layout("do\n  a +\nb") == "do < a + > ; b ! missing_continuation 1:4"
-  expect layout("do\n  a +") == "do < a + > ! missing_continuation 1:4"
+  expect layout("do\n  a +\nb") == "do < a + > ; b ! missing_continuation 2:5"
+  expect layout("do\n  a +") == "do < a + > ! missing_continuation 2:5"
 }
 
 test "a continuation between two levels is reported, and stays in its block" {
   expect layout("do\n    a +\n  b\n  . c")
-    == "do < a + b . c > ! between_levels 2:2 ! between_levels 3:2"
+    == "do < a + b . c > ! between_levels 3:3 ! between_levels 4:3"
 }

@@ -1,36 +1,14 @@
-// Words that end a block. Here a token is a word, a digit or a sign, and positions count from 1.
+// Words that end a block, as `in` and `else` do.
 import offside { Role }
-import ./sample { Word }
-import ./signs { layout_by, lex }
+import ./language { Word, layout, layout_by, layout_where, lex, role_of }
 
-fn role_of(word: Word) -> Role {
-  match word.text {
-    "let" | "do" | "then" => Role { introduces: :block, works_in_brackets: true }
-    "else" => Role { introduces: :block, works_in_brackets: true, ends_block: true }
-    "with" => Role { introduces: :optional_block, works_in_brackets: true }
-    "in" => Role { ends_block: true }
-    "catch" => Role { introduces: :block, continues_line: true, ends_block: true }
-    "+" => Role { introduces: :continuation }
-    "," => Role { is_divider: true }
-    "(" => Role { bracket: :open('(') }
-    ")" => Role { bracket: :close('(') }
-    else => Role {}
-  }
-}
-
-fn layout(source: Str) -> Text { layout_by(source, role_of) }
-
-// Lays the source out with the mark on just this sign.
-fn layout_marking(sign: Str, source: Str) -> Text {
-  layout_by(source, word => Role { ..role_of(word), ends_block: word.text == sign })
+// Lays the source out with `ends_block` added to this word's role.
+fn layout_ending_at(text: Str, source: Str) -> Text {
+  layout_where(text, Role { ..role_of(text), ends_block: true }, source)
 }
 
 test "in mid-line, each word ends one block" {
   expect layout("let a = let b = 1 in b in a\nc") == "let < a = let < b = 1 > in b > in a ; c"
-}
-
-test "the block that ends is the innermost, whichever word introduced it" {
-  expect layout("let a = do b in a") == "let < a = do < b > in a >"
 }
 
 test "in mid-line, the word's column doesn't matter" {
@@ -82,7 +60,7 @@ test "left of the top level, the word is reported and moves the top level" {
 test "with no block to end, the mark does nothing" {
   expect layout("in a in\nin +\nin + in\n  in") == "in a in ; in + in + in in"
   expect layout("  a\nin") == "a ; in ! left_of_top_level 2:1"
-  expect layout("a\nelse b\nc\ncatch d") == "a ; else < b > ; c catch < d >"
+  expect layout_ending_at("catch", "a\nelse b\nc\ncatch d") == "a ; else < b > ; c catch < d >"
 }
 
 test "the mark works in a callback" {
@@ -99,24 +77,24 @@ test "a word never ends a block outside its bracket" {
 
 test "after ending a bracket's last block, a word only starts one if it works in brackets" {
   expect layout("(if p then a else b)") == "( if p then < a > else < b > )"
-  expect layout("(do a catch b)") == "( do < a > catch b )"
-  expect layout("(do do a catch b)") == "( do < do < a > catch < b > > )"
+  expect layout_ending_at("catch", "(do a catch b)") == "( do < a > catch b )"
+  expect layout_ending_at("catch", "(do do a catch b)") == "( do < do < a > catch < b > > )"
 }
 
 test "in brackets, the mark adds nothing to a closer or a divider" {
-  expect layout_marking(each(",", ")"), "do f(do do a, b, do do c) (d) e")
+  expect layout_ending_at(each(",", ")"), "do f(do do a, b, do do c) (d) e")
     == "do < f ( do < do < a > > , b , do < do < c > > ) ( d ) e >"
 }
 
 test "the mark works on an opener, and outside brackets on a closer or a divider" {
-  expect layout_marking("(", "do do a (b)") == "do < do < a > ( b ) >"
-  expect layout_marking(",", "do do a, b") == "do < do < a > , b >"
-  expect layout_marking(")", "do do a) b") == "do < do < a > ) b > ! unopened_bracket 1:8"
+  expect layout_ending_at("(", "do do a (b)") == "do < do < a > ( b ) >"
+  expect layout_ending_at(",", "do do a, b") == "do < do < a > , b >"
+  expect layout_ending_at(")", "do do a) b") == "do < do < a > ) b > ! unopened_bracket 1:8"
 }
 
 // The rest are the README's limits, each without its remedy and then with it.
 
-test "brackets keep an inner block from using up the mark" {
+test "the innermost block ends, whichever word introduced it, unless brackets hide it" {
   expect layout("let a = do b in a") == "let < a = do < b > in a >"
   expect layout("let a = (do b) in a") == "let < a = ( do < b > ) > in a"
 }
@@ -128,7 +106,7 @@ test "brackets keep an optional block that isn't there from using up the mark" {
 
 // Lays the source out as if its lexer had given these words another role.
 fn layout_recasting(source: Str, words: [Word], role: Role) -> Text {
-  layout_by(source, word => if words.has(word) { role } else { role_of(word) })
+  layout_by(source, word => if words.has(word) { role } else { role_of(word.text) })
 }
 
 // Finds each use of a word that suits the words before it and after it on its line.

@@ -1,6 +1,6 @@
 // Writes out a program whose structure is known, with uneven indentation, and expects the filter to
 // find that structure and no fault. Unlike the model, this doesn't restate the layout rule.
-import ./sample { layout }
+import ./language { layout }
 
 type Shift = Int where 1 <= it <= 4
 type Column = Int where 0 <= it <= 12
@@ -48,7 +48,7 @@ fn write_block(word: Str, body: Body, column: Int) -> Written {
 fn write_call(callbacks: [Callback], last: Body, closer: Column) -> Written {
   var written = Written { source: "a (", items: "a (" }
   for callback in callbacks {
-    argument = write_block("fn", callback.body, callback.column + 1)
+    argument = write_block("do", callback.body, callback.column + 1)
     (column, next) = if callback.divider is some(at) { (at, ",") } else { (callback.column, "b") }
     written.source.add(" {argument.source}{new_line(column)}{next}")
     written.items.add(" {argument.items} {next}")
@@ -56,8 +56,8 @@ fn write_call(callbacks: [Callback], last: Body, closer: Column) -> Written {
 
   inner = write_body(last, 3)
   Written {
-    source: "{written.source}\nfn {inner.source}{new_line(closer)})",
-    items: "{written.items} fn < {inner.items} > )",
+    source: "{written.source}\ndo {inner.source}{new_line(closer)})",
+    items: "{written.items} do < {inner.items} > )",
   }
 }
 
@@ -68,32 +68,32 @@ fn write(statement: Statement, column: Int) -> Written {
     :chained => Written { source: "a{new_line(column)}. b", items: "a . b" }
     :carried => Written { source: "a +{new_line(column)}b", items: "a + b" }
     :call(columns) => Written {
-      source: "a ({columns.map(at => new_line(at) + "[ do ]").join("")}\n) b",
-      items: "a ({" [ do ]".repeat(columns.size)} ) b",
+      source: "a ({columns.map(at => new_line(at) + "[ : ]").join("")}\n) b",
+      items: "a ({" [ : ]".repeat(columns.size)} ) b",
     }
     :callbacks(callbacks, last, closer) => write_call(callbacks, last, closer)
-    :block(shift, body) => write_block("do", body, column + shift)
+    :block(shift, body) => write_block(":", body, column + shift)
     :inline_block(body) => {
-      inner = write_body(body, column + 3)
-      Written { source: "do {inner.source}", items: "do < {inner.items} >" }
+      inner = write_body(body, column + 2)
+      Written { source: ": {inner.source}", items: ": < {inner.items} >" }
     }
     :branches(yes_shift, yes_body, no_shift, no_body) => {
-      yes = write_block("do", yes_body, column + yes_shift)
-      no = write_block("else", no_body, column + no_shift)
+      yes = write_block(":", yes_body, column + yes_shift)
+      no = write_block("catch", no_body, column + no_shift)
       Written { source: yes.source + new_line(column) + no.source, items: "{yes.items} {no.items}" }
     }
     :ended_block(indent, shift, body) => {
-      block = write_block("do", body, column + indent + shift)
+      block = write_block(":", body, column + indent + shift)
       Written {
         source: "{block.source}{new_line(column + indent)}in a",
         items: "{block.items} in a",
       }
     }
     :ended_in_mid_line(body) => {
-      rest = write_body(body, column + 3)
+      rest = write_body(body, column + 2)
       Written {
-        source: "do do a in b{new_line(column + 3)}{rest.source}",
-        items: "do < do < a > in b ; {rest.items} >",
+        source: ": : a in b{new_line(column + 2)}{rest.source}",
+        items: ": < : < a > in b ; {rest.items} >",
       }
     }
   }

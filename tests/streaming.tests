@@ -1,40 +1,43 @@
 import offside { Filter, Output, Position, Role }
-import ./sample { Word, describe, role_of, words }
+import ./language { Word, describe, lex, role_of }
 
 test "each token comes out at once, and the output can be emptied between calls" {
   var filter = Filter.new(), output = Output<Word> {}
   var batches = List<Text>(), depths = List<Int>()
-  for word in words("do\n  a\n )\nb do") {
-    filter.push(word, word.position, role_of(word), edit output)
+  for word in lex(":\n  a\n )\nb :") {
+    filter.push(word, word.position, role_of(word.text), edit output)
     batches.push(describe(replace(edit output, Output {})))
     depths.push(filter.depth())
   }
 
   filter.finish(edit output)
-  expect batches == ["do", "< a", "; ) ! between_levels 2:1 ! unopened_bracket 2:1", "> ; b", "do"]
+  expect batches == [":", "< a", "; ) ! between_levels 3:2 ! unopened_bracket 3:2", "> ; b", ":"]
   expect depths == [0, 1, 1, 0, 0]
-  expect describe(output) == "< > ! missing_block 3:2"
+  expect describe(output) == "< > ! missing_block 4:3"
 }
 
 fn stream(source: Str, edit filter: Filter) -> Text {
   var output = Output<Word> {}
-  for word in words(source) { filter.push(word, word.position, role_of(word), edit output) }
+  for word in lex(source) {
+    filter.push(word, word.position, role_of(word.text), edit output)
+  }
+
   filter.finish(edit output)
   describe(output)
 }
 
 test "a stream leaves nothing behind for the next one through the same filter" {
   var filter = Filter.new()
-  expect stream("do\n  a", edit filter) == "do < a >"
-  expect stream("do\n  b", edit filter) == "do < b >"
-  expect stream("  c (", edit filter) == "c ( ! unclosed_bracket 0:4"
-  expect stream("d\ne do", edit filter) == "d ; e do < > ! missing_block 1:2"
+  expect stream(":\n  a", edit filter) == ": < a >"
+  expect stream(":\n  b", edit filter) == ": < b >"
+  expect stream("  c (", edit filter) == "c ( ! unclosed_bracket 1:5"
+  expect stream("d\ne :", edit filter) == "d ; e : < > ! missing_block 2:3"
   expect stream("  f\n  g", edit filter) == "f ; g"
 }
 
 test "a second finish adds nothing" {
   var filter = Filter.new()
-  expect stream("do\n  a (", edit filter) == "do < a ( > ! unclosed_bracket 1:4"
+  expect stream(":\n  a (", edit filter) == ": < a ( > ! unclosed_bracket 2:5"
   expect stream("", edit filter) == ""
   expect filter.depth() == 0
 }
