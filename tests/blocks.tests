@@ -49,6 +49,11 @@ test "a line between two levels is reported, and joins the deeper one" {
     == "do < do < a > ; b ; c > ! between_levels 4:3 ! between_levels 5:3"
 }
 
+test "what's under a line between two levels, in its column, is its sibling" {
+  expect layout("with\n    with\n  with\n    a\nb")
+    == "with < with ; with ; a > ; b ! between_levels 3:3"
+}
+
 test "a line to the left of the top level is reported, and moves it" {
   expect layout("  a\nb do\n  c\nd") == "a ; b do < c > ; d ! left_of_top_level 2:1"
   expect layout("  do\n    a\nb") == "do < a > ; b ! left_of_top_level 3:1"
@@ -69,6 +74,15 @@ test "a block that starts mid-line, left of the block around it, ends at the nex
   ]
 
   expect describe(filtered(tokens)) == "text do < do < a > > ; b"
+}
+
+test "after a bracket that spans lines, a block left of the one around it takes that column" {
+  expect layout("do\n      f(a\n) do b\n      c") == "do < f ( a ) do < b > ; c >"
+}
+
+test "a token on its neighbor's line never starts a line, even if it's further left" {
+  tokens = [word_at("do", 1, 1), word_at("a", 1, 4), word_at("b", 1, 1), word_at("c", 2, 1)]
+  expect describe(filtered(tokens)) == "do < a b > ; c"
 }
 
 test "lines may go backward, as after an included file, and columns may be any Int" {

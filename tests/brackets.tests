@@ -1,6 +1,6 @@
 // Brackets that hold no block. The introducer here is `:`, which doesn't work in brackets.
-import offside { Role }
-import ./language { filtered, layout, layout_where, lex, role_of }
+import offside { BracketKind, Role }
+import ./language { filtered, layout, layout_by, layout_where, lex, role_of }
 
 test "columns are ignored inside brackets" {
   expect layout(":\n  a (\nb\n  [ c\n ]\n) d\n  e") == ": < a ( b [ c ] ) d ; e >"
@@ -32,6 +32,19 @@ test "a closer of the wrong kind closes the innermost bracket" {
   expect layout("( a ]\nb") == "( a ] ; b ! 1:1 closed by 1:5"
   expect layout("( ( ]\n)\nb") == "( ( ] ) ; b ! 1:3 closed by 1:5"
   expect layout("[ ] ( ]\nb") == "[ ] ( ] ; b ! 1:5 closed by 1:7"
+}
+
+fn layout_with_kinds(opener: BracketKind, closer: BracketKind) -> Text {
+  layout_by("(a)", word => match word.text {
+    "(" => Role { bracket: :open(opener) }
+    ")" => Role { bracket: :close(closer) }
+    else => Role {}
+  })
+}
+
+test "any byte is a kind of bracket" {
+  expect layout_with_kinds(255, 255) == "( a )"
+  expect layout_with_kinds(0, 255) == "( a ) ! 1:1 closed by 1:3"
 }
 
 test "a closer for an outer bracket closes those inside it" {

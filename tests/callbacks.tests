@@ -38,6 +38,10 @@ test "a line can fall between two of a bracket's levels, and a closer can't" {
     == "f ( do < a : < b ; c > > ) ! between_levels 4:5"
 }
 
+test "both continuations work in a callback, and a line left of its block ends it anyway" {
+  expect layout("f(do\n  a +\n  b\n  . c\n  d\n. e)") == "f ( do < a + b . c ; d > . e )"
+}
+
 test "a bracket in a block suspends the layout until it closes or has a block of its own" {
   expect layout("f(do\n  g(a:\nb) c\n  h(do\nd\ne)\n  i)")
     == "f ( do < g ( a : b ) c ; h ( do < d ; e > ) ; i > )"

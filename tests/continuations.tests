@@ -13,6 +13,10 @@ test "a leading token can be the first in a block" {
   expect layout("do\n  . a\n  . b") == "do < . a . b >"
 }
 
+test "a line that's level with the continuation line above can be the body of its block" {
+  expect layout("xs\n  . each do\n  . size\nb") == "xs . each do < . size > ; b"
+}
+
 test "a leading token doesn't make up for a missing block" {
   expect layout("do\ncatch\n  a") == "do < > catch < a > ! missing_block 1:1"
 }

@@ -1,6 +1,8 @@
 // Words that end a block, as `in` and `else` do.
 import offside { Role }
-import ./language { Word, layout, layout_by, layout_where, lex, role_of }
+import ./language {
+  Word, describe, filtered, layout, layout_by, layout_where, lex, role_of, word_at,
+}
 
 // Lays the source out with `ends_block` added to this word's role.
 fn layout_ending_at(text: Str, source: Str) -> Text {
@@ -13,6 +15,16 @@ test "in mid-line, each word ends one block" {
 
 test "in mid-line, the word's column doesn't matter" {
   expect layout("    let a = do (b\n) in c\n    d") == "let < a = do < ( b ) > in c > ; d"
+}
+
+fn layout_after_text(last_line: Int?) -> Text {
+  start = [word_at("let", 1, 1), word_at("let", 1, 5), word_at("text", 1, 9, last_line)]
+  describe(filtered(start.list() + [word_at("in", 3, 2), word_at("a", 3, 5)]))
+}
+
+test "after a token that spans lines, the word is in mid-line" {
+  expect layout_after_text(last_line: 3) == "let < let < text > in a >"
+  expect layout_after_text(last_line: none) == "let < let < text > > in a"
 }
 
 test "a word under its introducer isn't between levels" {
