@@ -178,7 +178,7 @@ All but the third rule are also proved of `push` and `finish`, for a stream that
 "Exactly" means by rules.stet, which writes "The layout" and "Faults" out as definitions, and shares no code with the filter. The two could still share a mistake, so proved.stet proves these as well:
 - **Blocks and brackets never cross,** however broken the input. A block that opens inside a bracket closes before that bracket ends, and until then no block outside it is closed or separated. An unclosed bracket counts as ending just after its own blocks close.
 - **In mid-line, `ends_block` never closes more than one block.** A closer or a divider in brackets may close more, but just those that it would without the mark.
-- **A mark that you don't use changes nothing.** If no token has `ends_block`, the items and faults are those of the rules from before that mark (rules_before_endings.stet). If none has `works_in_brackets` either, they're those from before both marks, dividers or not (unmarked_rules.stet).
+- **A mark that you don't use changes nothing.** If no token has `ends_block`, the items and faults are those of the rules from before that mark (rules_v2.stet). If none has `works_in_brackets` either, they're those from before both marks, dividers or not (rules_v1.stet).
 - **If there's no fault,** each kind of bracket balances, and the last token doesn't need a block or a continuation. If also no token has `works_in_brackets`, nothing is inserted inside brackets.
 - **Aligned lines share a block.** If a block starts on a new line, a later line in the same column is in that block, unless:
   - a token between them is further left

@@ -73,11 +73,11 @@ pub fn Layout.advance(edit self, position: Position, role: Role, edit faults: Li
   }
 
   spec is_introduced = before.introduced is :block | :optional_block
-  spec is_marked_ending = role.ends_block
+  spec is_word_ending = role.ends_block
     and not is_ending
     and (is_introduced or before.blocks.any(block => block.nesting == nesting))
 
-  spec is_laid_out = before.previous is not none and not is_ending and not is_marked_ending
+  spec is_laid_out = before.previous is not none and not is_ending and not is_word_ending
   spec is_same_line = before.previous is some(last) and match last.last_line {
     some(line) => line == position.line
     none => last.line == position.line
@@ -98,9 +98,9 @@ pub fn Layout.advance(edit self, position: Position, role: Role, edit faults: Li
     not result.separates and every block in @blocks { block.nesting < nesting }
   }
 
-  // A mark that has a block to end gets no separator. It ends the innermost block, and otherwise
+  // A word that has a block to end gets no separator. It ends the innermost block, and otherwise
   // just those in its bracket that are right of a line that it starts.
-  claim if is_marked_ending {
+  claim if is_word_ending {
     not result.separates and every at, block in before.blocks {
       (at >= @depth())
         == ((at == before.depth() - 1 and not is_introduced)
@@ -139,7 +139,7 @@ pub fn Layout.advance(edit self, position: Position, role: Role, edit faults: Li
   } else if @is_in_brackets() and role.is_divider {
     @end_blocks(@brackets.depth() - 1, edit faults)
   } else if role.ends_block and @has_block_to_end() {
-    @end_by_mark(position, edit faults)
+    @end_by_word(position, edit faults)
   } else {
     @gap_before(position, role.continues_line, edit faults)
   }
@@ -151,8 +151,9 @@ pub fn Layout.advance(edit self, position: Position, role: Role, edit faults: Li
   }
 
   @previous = position
-  is_marked = role.works_in_brackets and role.introduces is :block | :optional_block
-  @introduced = if is_marked or not @is_suspended() { role.introduces } else { :nothing }
+  is_for_brackets = role.works_in_brackets and role.introduces is :block | :optional_block
+  @introduced = if is_for_brackets or not @is_suspended() { role.introduces } else { :nothing }
+
   gap
 }
 
@@ -197,10 +198,10 @@ fn Layout.has_block_to_end(self) -> Bool {
 }
 
 // Ends the innermost block. A token that starts a line also ends any others that are right of it.
-fn Layout.end_by_mark(edit self, position: Position, edit faults: List<Fault>) -> Gap {
+fn Layout.end_by_word(edit self, position: Position, edit faults: List<Fault>) -> Gap {
   require @has_block_to_end()
 
-  claim @depth() == (old self).context().left_by_mark(position)
+  claim @depth() == (old self).context().left_open_by_word(position)
 
   previous = @previous else return Gap {}
   is_new_line = starts_line(previous, position)

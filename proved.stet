@@ -1,11 +1,11 @@
 // This file is only here for its proofs, and the package's users can't import it.
 
-part proofs/crossing, proofs/no_endings, proofs/unmarked
+part proofs/crossing, proofs/same_as_v1, proofs/same_as_v2
 
 import ./offside { Bracket, BracketKind, Filter, Item, Output, Position, Role }
 import ./rules { Context, Insertion, OpenBracket, OpenLevel, Token }
-import ./rules_before_endings
-import ./unmarked_rules
+import ./rules_v2
+import ./rules_v1
 
 pub data AnyToken { id: Int, position: Position, role: Role }
 
@@ -97,27 +97,27 @@ spec fn open_brackets(items: [Item<AnyToken>]) -> [OpenBracket] {
   rules.brackets_after(brackets, Token { position: token.position, role: token.role })
 }
 
-// A caller who marks no token to work in brackets or to end a block gets the output that there was
-// before the marks, whichever tokens are dividers.
-pub fn insert_unmarked_blocks(take tokens: List<AnyToken>) -> Output<AnyToken> {
-  claim if not has_bracket_mark(described(old tokens))
-      and not has_ending_mark(described(old tokens)) {
-    identical(result.items, unmarked_rules.items(old tokens, described(old tokens)))
-      and result.faults == unmarked_rules.faults(described(old tokens))
+// A caller who uses neither `works_in_brackets` nor `ends_block` gets the output of the first
+// version's rules, whichever tokens are dividers.
+pub fn insert_blocks_as_v1(take tokens: List<AnyToken>) -> Output<AnyToken> {
+  claim if not any_works_in_brackets(described(old tokens))
+      and not any_ends_block(described(old tokens)) {
+    identical(result.items, rules_v1.items(old tokens, described(old tokens)))
+      and result.faults == rules_v1.faults(described(old tokens))
   } by {
-    whole_output_is_unchanged(old tokens, described(old tokens))
+    whole_output_is_as_v1(old tokens, described(old tokens))
   }
 
   insert_any_blocks(tokens)
 }
 
-// A caller who marks no token to end a block gets the output that there was before that mark.
-pub fn insert_blocks_without_endings(take tokens: List<AnyToken>) -> Output<AnyToken> {
-  claim if not has_ending_mark(described(old tokens)) {
-    identical(result.items, rules_before_endings.items(old tokens, described(old tokens)))
-      and result.faults == rules_before_endings.faults(described(old tokens))
+// A caller who doesn't use `ends_block` gets the output of the second version's rules.
+pub fn insert_blocks_as_v2(take tokens: List<AnyToken>) -> Output<AnyToken> {
+  claim if not any_ends_block(described(old tokens)) {
+    identical(result.items, rules_v2.items(old tokens, described(old tokens)))
+      and result.faults == rules_v2.faults(described(old tokens))
   } by {
-    output_is_as_before_endings(old tokens, described(old tokens))
+    output_so_far_is_as_v2(old tokens, described(old tokens))
   }
 
   insert_any_blocks(tokens)
@@ -125,17 +125,17 @@ pub fn insert_blocks_without_endings(take tokens: List<AnyToken>) -> Output<AnyT
 
 // A caller who's told of no fault can trust the output.
 pub fn insert_trusted_blocks(take tokens: List<AnyToken>) -> Output<AnyToken> {
-  spec is_marked = has_bracket_mark(described(old tokens))
+  spec allows_blocks = any_works_in_brackets(described(old tokens))
 
-  // Each kind of bracket balances. Unless a token is marked to work in brackets, nothing is
-  // inserted between an opener and its closer.
+  // Each kind of bracket balances. Unless a token has `works_in_brackets`, nothing is inserted
+  // between an opener and its closer.
   claim if result.faults.is_empty() {
     every kind: BracketKind {
-      keeps_brackets(result.items, kind, is_marked) and surplus(result.items, kind) == 0
+      keeps_brackets(result.items, kind, allows_blocks) and surplus(result.items, kind) == 0
     }
   } by {
     prove every kind: BracketKind {
-      keeps_brackets(result.items, kind, is_marked) and surplus(result.items, kind) == 0
+      keeps_brackets(result.items, kind, allows_blocks) and surplus(result.items, kind) == 0
     } by {
       whole_output_keeps_brackets(old tokens, kind)
     }
@@ -149,11 +149,11 @@ pub fn insert_trusted_blocks(take tokens: List<AnyToken>) -> Output<AnyToken> {
   insert_any_blocks(tokens)
 }
 
-spec fn has_bracket_mark(tokens: [Token]) -> Bool {
+spec fn any_works_in_brackets(tokens: [Token]) -> Bool {
   tokens.any(token => token.role.works_in_brackets)
 }
 
-spec fn has_ending_mark(tokens: [Token]) -> Bool { tokens.any(token => token.role.ends_block) }
+spec fn any_ends_block(tokens: [Token]) -> Bool { tokens.any(token => token.role.ends_block) }
 
 // How many more openers than closers of this kind there are.
 spec fn surplus(items: [Item<AnyToken>], kind: BracketKind) -> Int {
@@ -162,11 +162,11 @@ spec fn surplus(items: [Item<AnyToken>], kind: BracketKind) -> Int {
 }
 
 // Whether closers never outnumber openers, and an item is only inserted where they're even, unless
-// the stream has a mark.
-spec fn keeps_brackets(items: [Item<AnyToken>], kind: BracketKind, is_marked: Bool) -> Bool {
+// it allows blocks in brackets.
+spec fn keeps_brackets(items: [Item<AnyToken>], kind: BracketKind, allows_blocks: Bool) -> Bool {
   last = items.last() else return true
-  keeps_brackets(items[..items.size - 1], kind, is_marked)
-    and if is_marked or last is :token(_) {
+  keeps_brackets(items[..items.size - 1], kind, allows_blocks)
+    and if allows_blocks or last is :token(_) {
       surplus(items, kind) >= 0
     } else {
       surplus(items, kind) == 0
@@ -177,26 +177,26 @@ proof fn whole_output_keeps_brackets(tokens: [AnyToken], kind: BracketKind) {
   require rules.faults(described(tokens)).is_empty()
 
   spec items = rules.items(tokens, described(tokens))
-  spec is_marked = has_bracket_mark(described(tokens))
+  spec allows_blocks = any_works_in_brackets(described(tokens))
 
-  claim keeps_brackets(items, kind, is_marked) and surplus(items, kind) == 0
+  claim keeps_brackets(items, kind, allows_blocks) and surplus(items, kind) == 0
 
-  output_so_far_keeps_brackets(tokens, kind, is_marked)
+  output_so_far_keeps_brackets(tokens, kind, allows_blocks)
   insertion_keeps_brackets(
     rules.items_so_far(tokens, described(tokens)),
     rules.context(described(tokens)).closing(0).items<AnyToken>(),
     kind,
-    is_marked,
+    allows_blocks,
   )
 }
 
-proof fn output_so_far_keeps_brackets(tokens: [AnyToken], kind: BracketKind, is_marked: Bool) {
+proof fn output_so_far_keeps_brackets(tokens: [AnyToken], kind: BracketKind, allows_blocks: Bool) {
   require rules.faults_so_far(described(tokens)).is_empty()
-  require is_marked or not has_bracket_mark(described(tokens))
+  require allows_blocks or not any_works_in_brackets(described(tokens))
 
   spec items = rules.items_so_far(tokens, described(tokens))
 
-  claim keeps_brackets(items, kind, is_marked)
+  claim keeps_brackets(items, kind, allows_blocks)
   claim surplus(items, kind) == open_count(rules.context(described(tokens)).brackets, kind)
 
   if tokens.last() is some(last) {
@@ -206,12 +206,12 @@ proof fn output_so_far_keeps_brackets(tokens: [AnyToken], kind: BracketKind, is_
     context = rules.context(described(before))
     earlier = rules.items_so_far(before, described(before))
     inserted = context.insertion(token).items<AnyToken>()
-    output_so_far_keeps_brackets(before, kind, is_marked)
+    output_so_far_keeps_brackets(before, kind, allows_blocks)
     prove items == earlier + inserted + [Item.token(last)]
-    if is_marked or context.brackets.is_empty() {
-      insertion_keeps_brackets(earlier, inserted, kind, is_marked)
+    if allows_blocks or context.brackets.is_empty() {
+      insertion_keeps_brackets(earlier, inserted, kind, allows_blocks)
     } else {
-      unmarked_brackets_are_plain(described(before))
+      context_is_plain(described(before))
       prove inserted == []
     }
 
@@ -227,12 +227,12 @@ spec fn is_plain(context: Context) -> Bool {
     and every level in context.levels { level.nesting == 0 }
 }
 
-proof fn unmarked_brackets_are_plain(tokens: [Token]) {
-  require not has_bracket_mark(tokens)
+proof fn context_is_plain(tokens: [Token]) {
+  require not any_works_in_brackets(tokens)
 
   claim is_plain(rules.context(tokens))
 
-  if not tokens.is_empty() { unmarked_brackets_are_plain(tokens[..tokens.size - 1]) }
+  if not tokens.is_empty() { context_is_plain(tokens[..tokens.size - 1]) }
 }
 
 spec fn open_count(brackets: [OpenBracket], kind: BracketKind) -> Int {
@@ -252,40 +252,46 @@ proof fn insertion_keeps_brackets(
   items: [Item<AnyToken>],
   inserted: [Item<AnyToken>],
   kind: BracketKind,
-  is_marked: Bool,
+  allows_blocks: Bool,
 ) {
-  require keeps_brackets(items, kind, is_marked)
-  require if is_marked { surplus(items, kind) >= 0 } else { surplus(items, kind) == 0 }
+  require keeps_brackets(items, kind, allows_blocks)
+  require if allows_blocks { surplus(items, kind) >= 0 } else { surplus(items, kind) == 0 }
+
   require every item in inserted { item is not :token(_) }
 
-  claim keeps_brackets(items + inserted, kind, is_marked)
+  claim keeps_brackets(items + inserted, kind, allows_blocks)
     and surplus(items + inserted, kind) == surplus(items, kind)
 
   if not inserted.is_empty() {
-    insertion_keeps_brackets(items, inserted[..inserted.size - 1], kind, is_marked)
+    insertion_keeps_brackets(items, inserted[..inserted.size - 1], kind, allows_blocks)
   }
 }
 
-// In mid-line, the mark never closes more than one block, and one that was just introduced is that
-// one. A closer or a divider in brackets may close more, but just those that it would unmarked.
-pub proof fn mark_closes_one_block_at_most(tokens: [Token], at: Int) {
+// In mid-line, `ends_block` never closes more than one block, and one that was just introduced is
+// that one. A closer or a divider in brackets may close more, but just those that it would anyway.
+pub proof fn word_closes_one_block_at_most(tokens: [Token], at: Int) {
   require 0 < at < tokens.size, not starts_line(tokens, at)
 
   spec before = rules.context(tokens[..at])
   spec token = tokens[at]
-  spec unmarked = Token { ..token, role: Role { ..token.role, ends_block: false } }
+  spec without_ends_block = Token { ..token, role: Role { ..token.role, ends_block: false } }
   spec inserted = before.insertion(token)
   spec ends_all = nesting_before(tokens, at) > 0
     and (token.role.is_divider or token.role.bracket is some(:close(_)))
 
-  claim if ends_all { inserted == before.insertion(unmarked) } else { inserted.closes <= 1 }
+  claim if ends_all {
+    inserted == before.insertion(without_ends_block)
+  } else {
+    inserted.closes <= 1
+  }
+
   claim if not ends_all and before.introduced is :block | :optional_block {
     inserted.closes == Int(inserted.opens and token.role.ends_block)
   }
 }
 
 // A line that's aligned with a block's first line is in that block, whatever is nested between
-// them, unless a mark ends the block.
+// them, unless a word ends the block.
 pub proof fn aligned_lines_share_a_block(tokens: [Token], first: Int, later: Int) {
   require 0 < first < later < tokens.size
   require starts_line(tokens, first) and depth_after(tokens, first) > depth_after(tokens, first - 1)
@@ -297,7 +303,10 @@ pub proof fn aligned_lines_share_a_block(tokens: [Token], first: Int, later: Int
     not ends_or_divides(tokens, at, nesting_before(tokens, first))
   }
 
-  require every at in first + 1..later { not marks_end_of(tokens, at, depth_after(tokens, first)) }
+  require every at in first + 1..later {
+    not word_ends_block(tokens, at, depth_after(tokens, first))
+  }
+
   require not tokens[later].role.ends_block
 
   claim depth_after(tokens, later) == depth_after(tokens, first)
@@ -323,8 +332,8 @@ spec fn ends_or_divides(tokens: [Token], at: Int, nesting: Int) -> Bool {
     or (tokens[at].role.is_divider and nesting_before(tokens, at) == nesting > 0)
 }
 
-// Whether this token is marked to end a block, and comes while the innermost is at this depth.
-spec fn marks_end_of(tokens: [Token], at: Int, depth: Int) -> Bool {
+// Whether this token has `ends_block`, and comes while the innermost is at this depth.
+spec fn word_ends_block(tokens: [Token], at: Int, depth: Int) -> Bool {
   require 0 <= at < tokens.size
 
   before = rules.context(tokens[..at])
@@ -355,7 +364,9 @@ proof fn block_stays_open(tokens: [Token], first: Int, last: Int) {
     not ends_or_divides(tokens, at, nesting_before(tokens, first))
   }
 
-  require every at in first + 1..=last { not marks_end_of(tokens, at, depth_after(tokens, first)) }
+  require every at in first + 1..=last {
+    not word_ends_block(tokens, at, depth_after(tokens, first))
+  }
 
   spec levels = rules.context(tokens[..last + 1]).levels
   spec depth = depth_after(tokens, first)

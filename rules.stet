@@ -74,23 +74,24 @@ pub spec type Placement =
   // It starts a line of the block at this depth, where 0 is the top level.
   | starts_line(Int)
   // It ends the blocks that are inside more than this many brackets.
-  | ends_blocks(Int)
-  // Its mark ends any block that was just introduced, and the open ones that are deeper than this.
-  | ends_by_mark(Int)
+  | ends_bracket_blocks(Int)
+  // It has `ends_block`, and ends any block that was just introduced, and the open ones that are
+  // deeper than this.
+  | ends_by_word(Int)
 
 pub spec fn Context.placement(self, token: Token) -> Placement {
   if @previous is none { return :first }
   nesting = @brackets.size
   if nesting > 0 {
     if token.role.bracket is some(:close(kind)) {
-      return :ends_blocks(left_open(@brackets, kind).size)
+      return :ends_bracket_blocks(left_open(@brackets, kind).size)
     }
 
-    if token.role.is_divider { return :ends_blocks(nesting - 1) }
+    if token.role.is_divider { return :ends_bracket_blocks(nesting - 1) }
   }
 
   if token.role.ends_block and @has_block_to_end() {
-    return :ends_by_mark(@left_by_mark(token.position))
+    return :ends_by_word(@left_open_by_word(token.position))
   }
 
   // A line belongs to the outermost of its own bracket's levels that it isn't deeper than, unless
@@ -100,7 +101,7 @@ pub spec fn Context.placement(self, token: Token) -> Placement {
   if @is_new_line(token.position) and found is some(depth) {
     is_left_of_all = @levels.all(level => level.nesting != nesting or column < level.column)
     return if nesting > 0 and is_left_of_all {
-      :ends_blocks(nesting - 1)
+      :ends_bracket_blocks(nesting - 1)
     } else {
       :starts_line(depth)
     }
@@ -113,15 +114,16 @@ pub spec fn Context.is_new_line(self, position: Position) -> Bool {
   @previous is some(previous) and position.line != (previous.last_line else previous.line)
 }
 
-// A mark can end a block that's open or was just introduced, unless a bracket is open inside it.
+// A word, which here is a token with `ends_block`, can end a block that's open or was just
+// introduced, unless a bracket is open inside it.
 pub spec fn Context.has_block_to_end(self) -> Bool {
   @introduced is :block | :optional_block
     or (@depth() > 0 and not is_suspended(@levels, @brackets.size))
 }
 
-// How many blocks a marked token leaves open. If it starts a line, it ends those in its bracket
-// that are right of it. Failing that, it ends the innermost, which may be one just introduced.
-pub spec fn Context.left_by_mark(self, position: Position) -> Int {
+// How many blocks such a word leaves open. If it starts a line, it ends those in its bracket that
+// are right of it. Failing that, it ends the innermost, which may be one just introduced.
+pub spec fn Context.left_open_by_word(self, position: Position) -> Int {
   column = position.column
   found = @levels.find_where(level => level.nesting == @brackets.size and column < level.column)
   if @is_new_line(position) and found is some(depth) { return max(depth - 1, 0) }
@@ -139,8 +141,8 @@ pub spec fn Context.insertion(self, token: Token) -> Insertion {
   match @placement(token) {
     :first | :carries_on => Insertion {}
     :starts_block => Insertion { opens: true }
-    :ends_blocks(nesting) => @closing(within(@levels, nesting).size - 1)
-    :ends_by_mark(depth) => @closing(depth)
+    :ends_bracket_blocks(nesting) => @closing(within(@levels, nesting).size - 1)
+    :ends_by_word(depth) => @closing(depth)
     :starts_line(depth) => {
       is_carried_over = @introduced is :continuation and depth == @depth()
       Insertion {
@@ -190,9 +192,9 @@ pub spec fn Context.levels_after(self, token: Token) -> [OpenLevel] {
   match @placement(token) {
     // A line to the left of the top level moves it.
     :first | :starts_line(0) => [own]
-    :ends_by_mark(_) if @is_left_of_top_level(token.position) => [own]
-    :starts_line(depth) | :ends_by_mark(depth) => @levels.first_items(depth + 1)
-    :ends_blocks(nesting) => within(@levels, nesting)
+    :ends_by_word(_) if @is_left_of_top_level(token.position) => [own]
+    :starts_line(depth) | :ends_by_word(depth) => @levels.first_items(depth + 1)
+    :ends_bracket_blocks(nesting) => within(@levels, nesting)
     // A block has its first token's column, but is never shallower than the block around it, unless
     // a bracket comes between them.
     :starts_block => {
@@ -211,31 +213,34 @@ pub spec fn Context.faults(self, token: Token) -> [Fault] {
 }
 
 pub spec fn Context.line_faults(self, token: Token) -> [Fault] {
-  if @placement(token) is :ends_blocks(_) { return @unfinished(true) }
+  if @placement(token) is :ends_bracket_blocks(_) { return @cut_off() }
   position = token.position
-  if @placement(token) is :ends_by_mark(_) {
-    if not @is_left_of_top_level(position) { return @unfinished(true) }
-    return @unfinished(true) + [Fault { problem: :left_of_top_level, position }]
+  if @placement(token) is :ends_by_word(_) {
+    if not @is_left_of_top_level(position) { return @cut_off() }
+    return @cut_off() + [Fault { problem: :left_of_top_level, position }]
   }
 
   :starts_line(depth) = @placement(token) else return []
-  ended = @unfinished(depth < @depth())
+  ended = if depth < @depth() { @cut_off() } else { @missing_block() }
   if position.column == @levels[depth].column { return ended }
   ended
     + [Fault { problem: if depth == 0 { :left_of_top_level } else { :between_levels }, position }]
 }
 
 // The faults that come to light when the input ends.
-pub spec fn Context.final_faults(self) -> [Fault] { @unfinished(true) + unclosed(@brackets) }
+pub spec fn Context.final_faults(self) -> [Fault] { @cut_off() + unclosed(@brackets) }
 
-// What the previous token is left waiting for, when nothing deeper follows it.
-pub spec fn Context.unfinished(self, ends_block: Bool) -> [Fault] {
+// What the previous token is left waiting for, when the next one is a line of the same block.
+pub spec fn Context.missing_block(self) -> [Fault] {
   position = @previous else return []
-  match @introduced {
-    :block => [Fault { problem: :missing_block, position }]
-    :continuation if ends_block => [Fault { problem: :missing_continuation, position }]
-    else => []
-  }
+  if @introduced is :block { [Fault { problem: :missing_block, position }] } else { [] }
+}
+
+// What it's left waiting for when a block or the input ends after it.
+pub spec fn Context.cut_off(self) -> [Fault] {
+  position = @previous else return []
+  if @introduced is not :continuation { return @missing_block() }
+  [Fault { problem: :missing_continuation, position }]
 }
 
 pub spec fn bracket_faults(brackets: [OpenBracket], token: Token) -> [Fault] {

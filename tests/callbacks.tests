@@ -13,12 +13,12 @@ test "the README's callback, and its limit on dividers" {
   expect layout("f(do return a, b)") == "f ( do < return a > , b )"
 }
 
-test "without the mark, a callback's lines run together" {
+test "without works_in_brackets, a callback's lines run together" {
   expect layout_where("do", Role { introduces: :block }, callback)
     == "each ( xs , do a if b : c . or : d ) ; e"
 }
 
-test "the mark does nothing on a token that introduces no block" {
+test "works_in_brackets does nothing on a token that introduces no block" {
   source = "f(a +)\n(b +\nc)"
   expect layout_by(source, word => Role { ..role_of(word.text), works_in_brackets: true })
     == "f ( a + ) ; ( b + c )"
@@ -29,7 +29,7 @@ test "a block may be left of the one around its bracket, and a shallower line en
     == "if p : < f ( do < a ; b > c d ) ; e >"
 }
 
-test "once a line has ended a bracket's blocks, only a marked introducer starts another" {
+test "once a line has ended a bracket's blocks, another needs works_in_brackets to start" {
   expect layout("f(do a: b\n c: d\n do\ne\ng)") == "f ( do < a : < b > > c : d do < e ; g > )"
 }
 
@@ -47,7 +47,7 @@ test "a bracket in a block suspends the layout until it closes or has a block of
     == "f ( do < g ( a : b ) c ; h ( do < d ; e > ) ; i > )"
 }
 
-test "a marked opener starts a block just inside itself" {
+test "an opener with works_in_brackets starts a block just inside itself" {
   expect layout("x \{\n  a\n  b\n} \{}\ndo c, d") == `x { < a ; b > } { } ; do < c , d >`
 }
 

@@ -69,13 +69,13 @@ test "left of the top level, the word is reported and moves the top level" {
   expect layout("  let a with\nin a\nb") == "let < a with > in a ; b ! left_of_top_level 2:1"
 }
 
-test "with no block to end, the mark does nothing" {
+test "with no block to end, ends_block does nothing" {
   expect layout("in a in\nin +\nin + in\n  in") == "in a in ; in + in + in in"
   expect layout("  a\nin") == "a ; in ! left_of_top_level 2:1"
   expect layout_ending_at("catch", "a\nelse b\nc\ncatch d") == "a ; else < b > ; c catch < d >"
 }
 
-test "the mark works in a callback" {
+test "ends_block works in a callback" {
   expect layout("f(do\n  let a = 1 in a\n  b\n, c)") == "f ( do < let < a = 1 > in a ; b > , c )"
   expect layout("f(let in a)") == "f ( let < > in a ) ! missing_block 1:3"
 }
@@ -93,12 +93,12 @@ test "after ending a bracket's last block, a word only starts one if it works in
   expect layout_ending_at("catch", "(do do a catch b)") == "( do < do < a > catch < b > > )"
 }
 
-test "in brackets, the mark adds nothing to a closer or a divider" {
+test "in brackets, ends_block adds nothing to a closer or a divider" {
   expect layout_ending_at(each(",", ")"), "do f(do do a, b, do do c) (d) e")
     == "do < f ( do < do < a > > , b , do < do < c > > ) ( d ) e >"
 }
 
-test "the mark works on an opener, and outside brackets on a closer or a divider" {
+test "ends_block works on an opener, and outside brackets on a closer or a divider" {
   expect layout_ending_at("(", "do do a (b)") == "do < do < a > ( b ) >"
   expect layout_ending_at(",", "do do a, b") == "do < do < a > , b >"
   expect layout_ending_at(")", "do do a) b") == "do < do < a > ) b > ! unopened_bracket 1:8"
@@ -111,7 +111,7 @@ test "the innermost block ends, whichever word introduced it, unless brackets hi
   expect layout("let a = (do b) in a") == "let < a = ( do < b > ) > in a"
 }
 
-test "brackets keep an optional block that isn't there from using up the mark" {
+test "brackets keep an optional block that isn't there from using up ends_block" {
   expect layout("let a = f with in a") == "let < a = f with in a >"
   expect layout("let a = (f with) in a") == "let < a = ( f with ) > in a"
 }
@@ -176,7 +176,7 @@ test "a word that continues a line has to be level with the block that it return
   expect layout_with_leading_in(not_left_of_block) == "let < a = 1 in a >"
 }
 
-test "a word with another use needs the mark on just the use that ends a block" {
+test "a word with another use needs ends_block on just the use that ends a block" {
   source = "do\n  for x in xs\n  let a = x in a\n  c"
   expect layout(source) == "do < for x > in xs let < a = x > in a c"
 

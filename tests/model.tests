@@ -187,11 +187,11 @@ type Step =
   | block(Column)
   | line(Column)
   | bracket(Place, Bool, Few, Introduction)
-  | any_role(Place, Marks, Bool, Introduction, Side?)
+  | any_role(Place, Flags, Bool, Introduction, Side?)
   | callback(Place, Few)
   | ending(Place, Introduction)
 
-data Marks { works_in_brackets: Bool = false, is_divider: Bool = false, ends_block: Bool = false }
+data Flags { works_in_brackets: Bool = false, is_divider: Bool = false, ends_block: Bool = false }
 data Side { opens: Bool, kind: Few }
 
 fn Side.bracket(self) -> Bracket {
@@ -210,15 +210,15 @@ fn crowded(steps: [Step]) -> List<Token> {
       :line(column) => (Place { lines_down: 1, column, spans_lines: false }, Role {})
       :bracket(at, opens, kind, introduces) =>
         (at, Role { bracket: Side { opens, kind }.bracket(), introduces })
-      :any_role(at, marks, continues_line, introduces, side) => (
+      :any_role(at, flags, continues_line, introduces, side) => (
         at,
         Role {
           continues_line,
           introduces,
           bracket: side.map(each => each.bracket()),
-          works_in_brackets: marks.works_in_brackets,
-          is_divider: marks.is_divider,
-          ends_block: marks.ends_block,
+          works_in_brackets: flags.works_in_brackets,
+          is_divider: flags.is_divider,
+          ends_block: flags.ends_block,
         },
       )
       :callback(at, kind) =>
@@ -281,8 +281,8 @@ test "it agrees with the model on every four tokens in a bracket's block" {
     :bracket(place, false, 0, :nothing),
     :bracket(place, false, 1, :block),
     :word(place, false, :continuation),
-    :any_role(place, Marks { works_in_brackets: true }, false, :optional_block, none),
-    :any_role(place, Marks { is_divider: true }, false, :nothing, none),
+    :any_role(place, Flags { works_in_brackets: true }, false, :optional_block, none),
+    :any_role(place, Flags { is_divider: true }, false, :nothing, none),
   ]
 
   for column in 0..4 { choices.append([:block(column), :line(column)]) }

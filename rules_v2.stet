@@ -1,5 +1,6 @@
-// The rules as they were before a token could be marked to end a block. proved.stet shows that they
-// still give the output when no token has that mark. What's shared with rules.stet never reads it.
+// The second version of the rules, with blocks in brackets but from before `ends_block`.
+// proved.stet shows that it still gives the output when no token has `ends_block`. What's shared
+// with rules.stet never reads that field.
 
 import ./offside { Fault, Item }
 import ./rules { Context, Insertion, OpenLevel, Token }
@@ -39,17 +40,22 @@ pub spec fn context(tokens: [Token]) -> Context {
 }
 
 // These mean what they do in rules.stet.
-pub spec type Placement = first | starts_block | carries_on | starts_line(Int) | ends_blocks(Int)
+pub spec type Placement =
+  | first
+  | starts_block
+  | carries_on
+  | starts_line(Int)
+  | ends_bracket_blocks(Int)
 
 pub spec fn placement(before: Context, token: Token) -> Placement {
   previous = before.previous else return :first
   nesting = before.brackets.size
   if nesting > 0 {
     if token.role.bracket is some(:close(kind)) {
-      return :ends_blocks(rules.left_open(before.brackets, kind).size)
+      return :ends_bracket_blocks(rules.left_open(before.brackets, kind).size)
     }
 
-    if token.role.is_divider { return :ends_blocks(nesting - 1) }
+    if token.role.is_divider { return :ends_bracket_blocks(nesting - 1) }
   }
 
   // A line belongs to the outermost of its own bracket's levels that it isn't deeper than, unless
@@ -60,7 +66,7 @@ pub spec fn placement(before: Context, token: Token) -> Placement {
   if is_new_line and found is some(depth) {
     is_left_of_all = before.levels.all(level => level.nesting != nesting or column < level.column)
     return if nesting > 0 and is_left_of_all {
-      :ends_blocks(nesting - 1)
+      :ends_bracket_blocks(nesting - 1)
     } else {
       :starts_line(depth)
     }
@@ -73,7 +79,7 @@ pub spec fn insertion(before: Context, token: Token) -> Insertion {
   match placement(before, token) {
     :first | :carries_on => Insertion {}
     :starts_block => Insertion { opens: true }
-    :ends_blocks(nesting) => before.closing(rules.within(before.levels, nesting).size - 1)
+    :ends_bracket_blocks(nesting) => before.closing(rules.within(before.levels, nesting).size - 1)
     :starts_line(depth) => {
       is_carried_over = before.introduced is :continuation and depth == before.depth()
       Insertion {
@@ -105,7 +111,7 @@ pub spec fn levels_after(before: Context, token: Token) -> [OpenLevel] {
     // A line to the left of the top level moves it.
     :first | :starts_line(0) => [own]
     :starts_line(depth) => before.levels[..depth + 1]
-    :ends_blocks(nesting) => rules.within(before.levels, nesting)
+    :ends_bracket_blocks(nesting) => rules.within(before.levels, nesting)
     // A block has its first token's column, but is never shallower than the block around it, unless
     // a bracket comes between them.
     :starts_block => {
@@ -118,10 +124,10 @@ pub spec fn levels_after(before: Context, token: Token) -> [OpenLevel] {
 }
 
 pub spec fn line_faults(before: Context, token: Token) -> [Fault] {
-  if placement(before, token) is :ends_blocks(_) { return before.unfinished(true) }
+  if placement(before, token) is :ends_bracket_blocks(_) { return before.cut_off() }
   :starts_line(depth) = placement(before, token) else return []
   position = token.position
-  ended = before.unfinished(depth < before.depth())
+  ended = if depth < before.depth() { before.cut_off() } else { before.missing_block() }
   if position.column == before.levels[depth].column { return ended }
   ended
     + [Fault { problem: if depth == 0 { :left_of_top_level } else { :between_levels }, position }]

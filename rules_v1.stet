@@ -1,7 +1,7 @@
-// The rules as they were before a block could start inside brackets. They read no mark, and
-// proved.stet shows that they still give the output when no token is marked to work in brackets
-// or to end a block.
-// Only the matching of brackets and the spelling of an insertion are shared with rules.stet.
+// The first version of the rules, from before `works_in_brackets`, `is_divider` and `ends_block`.
+// proved.stet shows that it still gives the output when no token has `works_in_brackets` or
+// `ends_block`. Only the matching of brackets and the spelling of an insertion are shared with
+// rules.stet.
 
 import ./offside { Fault, Introduction, Item, Position }
 import ./rules { Insertion, OpenBracket, Token }
@@ -123,21 +123,24 @@ pub spec fn Context.faults(self, token: Token) -> [Fault] {
 
 pub spec fn Context.line_faults(self, position: Position) -> [Fault] {
   :starts_line(depth) = @placement(position) else return []
-  ended = @unfinished(depth < @depth())
+  ended = if depth < @depth() { @cut_off() } else { @missing_block() }
   if position.column == @levels[depth] { return ended }
   ended
     + [Fault { problem: if depth == 0 { :left_of_top_level } else { :between_levels }, position }]
 }
 
 // The faults that come to light when the input ends.
-pub spec fn Context.final_faults(self) -> [Fault] { rules.unclosed(@brackets) + @unfinished(true) }
+pub spec fn Context.final_faults(self) -> [Fault] { rules.unclosed(@brackets) + @cut_off() }
 
-// What the previous token is left waiting for, when nothing deeper follows it.
-pub spec fn Context.unfinished(self, ends_block: Bool) -> [Fault] {
+// What the previous token is left waiting for, when the next one is a line of the same block.
+pub spec fn Context.missing_block(self) -> [Fault] {
   position = @previous else return []
-  match @introduced {
-    :block => [Fault { problem: :missing_block, position }]
-    :continuation if ends_block => [Fault { problem: :missing_continuation, position }]
-    else => []
-  }
+  if @introduced is :block { [Fault { problem: :missing_block, position }] } else { [] }
+}
+
+// What it's left waiting for when a block or the input ends after it.
+pub spec fn Context.cut_off(self) -> [Fault] {
+  position = @previous else return []
+  if @introduced is not :continuation { return @missing_block() }
+  [Fault { problem: :missing_continuation, position }]
 }
