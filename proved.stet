@@ -1,6 +1,8 @@
-// This file is only here for its proofs, and the package's users can't import it.
+// What the package promises. The promises come first, and then the definitions that they use. Why
+// they hold is in proofs/. This file is only here to be proved, and users can't import it.
 
-part proofs/crossing, proofs/same_as_v1, proofs/same_as_v2
+part proofs/aligned_lines, proofs/balanced_brackets, proofs/contexts, proofs/crossing
+part proofs/same_as_v1, proofs/same_as_v2
 
 import ./offside { Bracket, BracketKind, Filter, Item, Output, Position, Role }
 import ./rules { Context, Insertion, OpenBracket, OpenLevel, Token }
@@ -20,10 +22,6 @@ pub fn insert_any_blocks(take tokens: List<AnyToken>) -> Output<AnyToken> {
   claim terminates
 
   offside.insert_blocks(tokens, token => token.position, token => token.role)
-}
-
-spec fn described(tokens: [AnyToken]) -> [Token] {
-  tokens.map(token => Token { position: token.position, role: token.role })
 }
 
 // The claims below are about the harm that a caller could come to. They don't restate the rules,
@@ -56,45 +54,6 @@ pub fn insert_uncrossed_blocks(take tokens: List<AnyToken>) -> Output<AnyToken> 
   claim never_crosses(result.items, 0) by { whole_output_never_crosses(old tokens) }
 
   insert_any_blocks(tokens)
-}
-
-// Whether each block is closed before a bracket around it ends, and is neither closed nor separated
-// while a bracket inside it lasts. An unclosed bracket has no token to end it, so it ends among the
-// closes before an outer closer or the end of the input. `lasting` is how many brackets last as far
-// as the token after these items, which is 0 if there's none.
-spec fn never_crosses(items: [Item<AnyToken>], lasting: Int) -> Bool {
-  last = items.last() else return true
-  before = items[..items.size - 1]
-  innermost = open_blocks(before).last() else 0
-  match last {
-    :open => never_crosses(before, lasting)
-    :close => innermost >= lasting and never_crosses(before, lasting)
-    :separator => innermost == open_brackets(before).size and never_crosses(before, lasting)
-    :token(_) => {
-      still_open = open_brackets(items).size
-      open_blocks(before).all(nesting => nesting <= still_open)
-        and never_crosses(before, min(open_brackets(before).size, still_open + 1))
-    }
-  }
-}
-
-// For each block that these items leave open, how many brackets were open when it opened.
-spec fn open_blocks(items: [Item<AnyToken>]) -> [Int] {
-  last = items.last() else return []
-  before = items[..items.size - 1]
-  blocks = open_blocks(before)
-  match last {
-    :open => blocks + [open_brackets(before).size]
-    :close => blocks[..max(blocks.size - 1, 0)]
-    :separator | :token(_) => blocks
-  }
-}
-
-spec fn open_brackets(items: [Item<AnyToken>]) -> [OpenBracket] {
-  last = items.last() else return []
-  brackets = open_brackets(items[..items.size - 1])
-  :token(token) = last else return brackets
-  rules.brackets_after(brackets, Token { position: token.position, role: token.role })
 }
 
 // A caller who uses neither `works_in_brackets` nor `ends_block` gets the output of the first
@@ -134,11 +93,7 @@ pub fn insert_trusted_blocks(take tokens: List<AnyToken>) -> Output<AnyToken> {
       keeps_brackets(result.items, kind, allows_blocks) and surplus(result.items, kind) == 0
     }
   } by {
-    prove every kind: BracketKind {
-      keeps_brackets(result.items, kind, allows_blocks) and surplus(result.items, kind) == 0
-    } by {
-      whole_output_keeps_brackets(old tokens, kind)
-    }
+    every_kind_is_kept(old tokens)
   }
 
   // The input didn't stop where more had to follow.
@@ -147,124 +102,6 @@ pub fn insert_trusted_blocks(take tokens: List<AnyToken>) -> Output<AnyToken> {
   }
 
   insert_any_blocks(tokens)
-}
-
-spec fn any_works_in_brackets(tokens: [Token]) -> Bool {
-  tokens.any(token => token.role.works_in_brackets)
-}
-
-spec fn any_ends_block(tokens: [Token]) -> Bool { tokens.any(token => token.role.ends_block) }
-
-// How many more openers than closers of this kind there are.
-spec fn surplus(items: [Item<AnyToken>], kind: BracketKind) -> Int {
-  items.count(item => item is :token(token) and token.role.bracket == Bracket.open(kind))
-    - items.count(item => item is :token(token) and token.role.bracket == Bracket.close(kind))
-}
-
-// Whether closers never outnumber openers, and an item is only inserted where they're even, unless
-// it allows blocks in brackets.
-spec fn keeps_brackets(items: [Item<AnyToken>], kind: BracketKind, allows_blocks: Bool) -> Bool {
-  last = items.last() else return true
-  keeps_brackets(items[..items.size - 1], kind, allows_blocks)
-    and if allows_blocks or last is :token(_) {
-      surplus(items, kind) >= 0
-    } else {
-      surplus(items, kind) == 0
-    }
-}
-
-proof fn whole_output_keeps_brackets(tokens: [AnyToken], kind: BracketKind) {
-  require rules.faults(described(tokens)).is_empty()
-
-  spec items = rules.items(tokens, described(tokens))
-  spec allows_blocks = any_works_in_brackets(described(tokens))
-
-  claim keeps_brackets(items, kind, allows_blocks) and surplus(items, kind) == 0
-
-  output_so_far_keeps_brackets(tokens, kind, allows_blocks)
-  insertion_keeps_brackets(
-    rules.items_so_far(tokens, described(tokens)),
-    rules.context(described(tokens)).closing(0).items<AnyToken>(),
-    kind,
-    allows_blocks,
-  )
-}
-
-proof fn output_so_far_keeps_brackets(tokens: [AnyToken], kind: BracketKind, allows_blocks: Bool) {
-  require rules.faults_so_far(described(tokens)).is_empty()
-  require allows_blocks or not any_works_in_brackets(described(tokens))
-
-  spec items = rules.items_so_far(tokens, described(tokens))
-
-  claim keeps_brackets(items, kind, allows_blocks)
-  claim surplus(items, kind) == open_count(rules.context(described(tokens)).brackets, kind)
-
-  if tokens.last() is some(last) {
-    before = tokens[..tokens.size - 1]
-    token = Token { position: last.position, role: last.role }
-    prove described(tokens) == described(before) + [token]
-    context = rules.context(described(before))
-    earlier = rules.items_so_far(before, described(before))
-    inserted = context.insertion(token).items<AnyToken>()
-    output_so_far_keeps_brackets(before, kind, allows_blocks)
-    prove items == earlier + inserted + [Item.token(last)]
-    if allows_blocks or context.brackets.is_empty() {
-      insertion_keeps_brackets(earlier, inserted, kind, allows_blocks)
-    } else {
-      context_is_plain(described(before))
-      prove inserted == []
-    }
-
-    sound_token_counts(context.brackets, token, kind)
-  }
-}
-
-// Whether no block is in a bracket, or about to be.
-spec fn is_plain(context: Context) -> Bool {
-  context.levels.is_empty() == (context.previous is none)
-    and (context.brackets.is_empty() or context.introduced is :nothing)
-    and (context.brackets.is_empty() or context.previous is not none)
-    and every level in context.levels { level.nesting == 0 }
-}
-
-proof fn context_is_plain(tokens: [Token]) {
-  require not any_works_in_brackets(tokens)
-
-  claim is_plain(rules.context(tokens))
-
-  if not tokens.is_empty() { context_is_plain(tokens[..tokens.size - 1]) }
-}
-
-spec fn open_count(brackets: [OpenBracket], kind: BracketKind) -> Int {
-  brackets.count(bracket => bracket.kind == kind)
-}
-
-proof fn sound_token_counts(brackets: [OpenBracket], token: Token, kind: BracketKind) {
-  require rules.bracket_faults(brackets, token).is_empty()
-
-  claim open_count(rules.brackets_after(brackets, token), kind)
-    == open_count(brackets, kind)
-      + Int(token.role.bracket == Bracket.open(kind))
-      - Int(token.role.bracket == Bracket.close(kind))
-}
-
-proof fn insertion_keeps_brackets(
-  items: [Item<AnyToken>],
-  inserted: [Item<AnyToken>],
-  kind: BracketKind,
-  allows_blocks: Bool,
-) {
-  require keeps_brackets(items, kind, allows_blocks)
-  require if allows_blocks { surplus(items, kind) >= 0 } else { surplus(items, kind) == 0 }
-
-  require every item in inserted { item is not :token(_) }
-
-  claim keeps_brackets(items + inserted, kind, allows_blocks)
-    and surplus(items + inserted, kind) == surplus(items, kind)
-
-  if not inserted.is_empty() {
-    insertion_keeps_brackets(items, inserted[..inserted.size - 1], kind, allows_blocks)
-  }
 }
 
 // In mid-line, `ends_block` never closes more than one block, and one that was just introduced is
@@ -317,6 +154,75 @@ pub proof fn aligned_lines_share_a_block(tokens: [Token], first: Int, later: Int
   block_stays_open(tokens, first, later - 1)
 }
 
+// The rest are the definitions that the promises use.
+
+spec fn described(tokens: [AnyToken]) -> [Token] {
+  tokens.map(token => Token { position: token.position, role: token.role })
+}
+
+// Whether each block is closed before a bracket around it ends, and is neither closed nor separated
+// while a bracket inside it lasts. An unclosed bracket has no token to end it, so it ends among the
+// closes before an outer closer or the end of the input. `lasting` is how many brackets last as far
+// as the token after these items, which is 0 if there's none.
+spec fn never_crosses(items: [Item<AnyToken>], lasting: Int) -> Bool {
+  last = items.last() else return true
+  before = items[..items.size - 1]
+  innermost = open_blocks(before).last() else 0
+  match last {
+    :open => never_crosses(before, lasting)
+    :close => innermost >= lasting and never_crosses(before, lasting)
+    :separator => innermost == open_brackets(before).size and never_crosses(before, lasting)
+    :token(_) => {
+      still_open = open_brackets(items).size
+      open_blocks(before).all(nesting => nesting <= still_open)
+        and never_crosses(before, min(open_brackets(before).size, still_open + 1))
+    }
+  }
+}
+
+// For each block that these items leave open, how many brackets were open when it opened.
+spec fn open_blocks(items: [Item<AnyToken>]) -> [Int] {
+  last = items.last() else return []
+  before = items[..items.size - 1]
+  blocks = open_blocks(before)
+  match last {
+    :open => blocks + [open_brackets(before).size]
+    :close => blocks[..max(blocks.size - 1, 0)]
+    :separator | :token(_) => blocks
+  }
+}
+
+spec fn open_brackets(items: [Item<AnyToken>]) -> [OpenBracket] {
+  last = items.last() else return []
+  brackets = open_brackets(items[..items.size - 1])
+  :token(token) = last else return brackets
+  rules.brackets_after(brackets, Token { position: token.position, role: token.role })
+}
+
+spec fn any_works_in_brackets(tokens: [Token]) -> Bool {
+  tokens.any(token => token.role.works_in_brackets)
+}
+
+spec fn any_ends_block(tokens: [Token]) -> Bool { tokens.any(token => token.role.ends_block) }
+
+// How many more openers than closers of this kind there are.
+spec fn surplus(items: [Item<AnyToken>], kind: BracketKind) -> Int {
+  items.count(item => item is :token(token) and token.role.bracket == Bracket.open(kind))
+    - items.count(item => item is :token(token) and token.role.bracket == Bracket.close(kind))
+}
+
+// Whether closers never outnumber openers, and an item is only inserted where they're even, unless
+// it allows blocks in brackets.
+spec fn keeps_brackets(items: [Item<AnyToken>], kind: BracketKind, allows_blocks: Bool) -> Bool {
+  last = items.last() else return true
+  keeps_brackets(items[..items.size - 1], kind, allows_blocks)
+    and if allows_blocks or last is :token(_) {
+      surplus(items, kind) >= 0
+    } else {
+      surplus(items, kind) == 0
+    }
+}
+
 spec fn nesting_before(tokens: [Token], at: Int) -> Int {
   require 0 <= at <= tokens.size
 
@@ -354,55 +260,4 @@ spec fn depth_after(tokens: [Token], at: Int) -> Int {
   require 0 <= at < tokens.size
 
   rules.context(tokens[..at + 1]).depth()
-}
-
-proof fn block_stays_open(tokens: [Token], first: Int, last: Int) {
-  require 0 < first <= last < tokens.size
-  require starts_line(tokens, first) and depth_after(tokens, first) > depth_after(tokens, first - 1)
-  require every at in first..=last { tokens[at].position.column >= tokens[first].position.column }
-  require every at in first..=last {
-    not ends_or_divides(tokens, at, nesting_before(tokens, first))
-  }
-
-  require every at in first + 1..=last {
-    not word_ends_block(tokens, at, depth_after(tokens, first))
-  }
-
-  spec levels = rules.context(tokens[..last + 1]).levels
-  spec depth = depth_after(tokens, first)
-  spec own = OpenLevel {
-    column: tokens[first].position.column,
-    nesting: nesting_before(tokens, first),
-  }
-
-  claim holds_level(levels, depth, own)
-
-  context_is_orderly(tokens[..last])
-  if first < last { block_stays_open(tokens, first, last - 1) }
-}
-
-// Whether this level is at this depth, and is deeper than all those around it in its bracket.
-spec fn holds_level(levels: [OpenLevel], depth: Int, own: OpenLevel) -> Bool {
-  0 < depth < levels.size and levels[depth] == own and every outer in 0..depth {
-    levels[outer].nesting < own.nesting
-      or (levels[outer].nesting == own.nesting and levels[outer].column < own.column)
-  }
-}
-
-// Whether the top level comes first, and each block is in a bracket that's still open, and is in
-// all the brackets that the blocks around it are in.
-spec fn is_orderly(context: Context) -> Bool {
-  levels = context.levels
-  if context.previous is none { return context == Context {} }
-  levels.size > 0 and levels[0].nesting == 0 and every inner, level in levels {
-    0 <= level.nesting <= context.brackets.size
-      and every outer in 0..inner { levels[outer].nesting <= level.nesting }
-  }
-}
-
-proof fn context_is_orderly(tokens: [Token]) {
-  claim is_orderly(rules.context(tokens))
-  claim (rules.context(tokens).previous is none) == tokens.is_empty()
-
-  if tokens.last() is some(last) { context_is_orderly(tokens[..tokens.size - 1]) }
 }
