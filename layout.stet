@@ -64,76 +64,6 @@ pub fn Layout.advance(edit self, position: Position, role: Role, edit faults: Li
   claim @context() == (old self).context().after(Token { position, role })
   claim faults == old faults + (old self).context().faults(Token { position, role })
 
-  spec before = old self
-  spec levels = before.levels()
-  spec nesting = before.brackets.depth()
-  spec is_ending = nesting > 0 and (role.is_divider or role.bracket is some(:close(_)))
-  spec is_left_of_bracket = nesting > 0 and every level in levels {
-    if level.nesting == nesting { position.column < level.column }
-  }
-
-  spec is_introduced = before.introduced is :block | :optional_block
-  spec is_word_ending = role.ends_block
-    and not is_ending
-    and (is_introduced or before.blocks.any(block => block.nesting == nesting))
-
-  spec is_laid_out = before.previous is not none and not is_ending and not is_word_ending
-  spec is_same_line = before.previous is some(last) and match last.last_line {
-    some(line) => line == position.line
-    none => last.line == position.line
-  }
-
-  spec is_deeper = every level in levels {
-    level.nesting < nesting or level.column < position.column
-  }
-
-  spec is_line = is_laid_out and not is_same_line and not is_deeper and not is_left_of_bracket
-
-  // Nothing goes before the first token.
-  claim if before.previous is none { result == Gap {} }
-
-  // In brackets, a closer, a divider or a line left of the bracket's blocks gets no separator, and
-  // leaves none of those blocks open.
-  claim if is_ending or (is_left_of_bracket and not is_same_line and not is_deeper) {
-    not result.separates and every block in @blocks { block.nesting < nesting }
-  }
-
-  // A word that has a block to end gets no separator. It ends the innermost block, and otherwise
-  // just those in its bracket that are right of a line that it starts.
-  claim if is_word_ending {
-    not result.separates and every at, block in before.blocks {
-      (at >= @depth())
-        == ((at == before.depth() - 1 and not is_introduced)
-          or (not is_same_line and block.nesting == nesting and block.column > position.column))
-    }
-  }
-
-  // Otherwise, in mid-line, on a deeper line or in a bracket with no block, all that can happen is
-  // that an introduced block opens.
-  claim if is_laid_out and (is_same_line or is_deeper) {
-    result == Gap { opens: before.introduced is :block | :optional_block }
-  }
-
-  // Any other line leaves each block that's inside a level of its own bracket that the line isn't
-  // deeper than. It gets a separator unless it's a continuation.
-  claim if is_line {
-    every at in 0..before.depth() {
-      (at < @depth()) == (levels[at].nesting < nesting or levels[at].column < position.column)
-    }
-  }
-
-  claim if is_line {
-    result.separates
-      == not (role.continues_line or (before.introduced is :continuation and result.closes == 0))
-  }
-
-  // A line whose place had to be guessed never goes unreported.
-  claim if is_line and not levels.has(OpenLevel { column: position.column, nesting }) {
-    any fault in faults {
-      fault.position == position and fault.problem is :between_levels | :left_of_top_level
-    }
-  }
-
   gap = if @is_in_brackets() and role.bracket is some(:close(kind)) {
     @end_blocks(@brackets.depth_after(kind), edit faults)
   } else if @is_in_brackets() and role.is_divider {
@@ -167,11 +97,6 @@ pub fn Layout.finish(self, edit faults: List<Fault>) -> Gap {
   gap = end_line(previous, @introduced, @blocks.size, edit faults)
   @brackets.finish(edit faults)
   gap
-}
-
-// Whether there's a bracket open, and no block in any bracket, either open or just introduced.
-pub spec fn Layout.is_in_plain_brackets(self) -> Bool {
-  @is_in_brackets() and @introduced is :nothing and every block in @blocks { block.nesting == 0 }
 }
 
 fn Layout.is_in_brackets(self) -> Bool { @brackets.depth() > 0 }

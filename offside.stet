@@ -163,8 +163,6 @@ pub fn Filter.push<T>(
     }
   }
 
-  claim if (old @layout).is_in_plain_brackets() { output.items.size == old output.items.size + 1 }
-
   // It follows the rules, and only ever adds to the output.
   spec before = (old self).context()
   spec inserted = before.insertion(Token { position, role }).items<T>()

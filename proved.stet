@@ -82,6 +82,19 @@ pub fn insert_blocks_as_v2(take tokens: List<AnyToken>) -> Output<AnyToken> {
   insert_any_blocks(tokens)
 }
 
+// Even among words that end a block, each token that ends none is laid out by those rules too.
+pub proof fn other_tokens_are_as_v2(tokens: [Token], at: Int) {
+  require 0 <= at < tokens.size, not is_ending_word(tokens, at)
+
+  spec before = rules.context(tokens[..at])
+
+  claim before.insertion(tokens[at]) == rules_v2.insertion(before, tokens[at])
+  claim before.line_faults(tokens[at]) == rules_v2.line_faults(before, tokens[at])
+  claim before.after(tokens[at]) == rules_v2.after(before, tokens[at])
+
+  context_is_orderly(tokens[..at])
+}
+
 // A caller who's told of no fault can trust the output.
 pub fn insert_trusted_blocks(take tokens: List<AnyToken>) -> Output<AnyToken> {
   spec allows_blocks = any_works_in_brackets(described(old tokens))
@@ -104,6 +117,64 @@ pub fn insert_trusted_blocks(take tokens: List<AnyToken>) -> Output<AnyToken> {
   insert_any_blocks(tokens)
 }
 
+// A line whose place had to be guessed never goes unreported.
+pub proof fn misplaced_line_is_reported(tokens: [Token], at: Int) {
+  require 0 < at < tokens.size, starts_line(tokens, at)
+  require not is_inner_closer_or_divider(tokens, at), not is_ending_word(tokens, at)
+  require not is_left_of_bracket(tokens, at)
+
+  spec before = rules.context(tokens[..at])
+  spec position = tokens[at].position
+  spec own = OpenLevel { column: position.column, nesting: nesting_before(tokens, at) }
+
+  require before.levels.any(level => level.nesting == own.nesting and level.column > own.column)
+  require not before.levels.has(own)
+
+  claim any fault in before.faults(tokens[at]) {
+    fault.position == position and fault.problem is :between_levels | :left_of_top_level
+  }
+
+  context_is_orderly(tokens[..at])
+}
+
+// In brackets, a closer, a divider or a line left of the bracket's blocks gets no separator, and
+// leaves none of those blocks open.
+pub proof fn bracket_blocks_end_together(tokens: [Token], at: Int) {
+  require 0 < at < tokens.size
+  require is_inner_closer_or_divider(tokens, at) or is_left_of_bracket(tokens, at)
+
+  spec before = rules.context(tokens[..at])
+
+  claim not before.insertion(tokens[at]).separates
+  claim every level in before.after(tokens[at]).levels {
+    level.nesting < nesting_before(tokens, at)
+  }
+
+  context_is_orderly(tokens[..at])
+}
+
+// A word that has a block to end gets no separator. It ends the innermost block, and otherwise just
+// those in its bracket that are right of a line that it starts.
+pub proof fn word_ends_just_its_blocks(tokens: [Token], at: Int) {
+  require 0 < at < tokens.size, is_ending_word(tokens, at)
+
+  spec before = rules.context(tokens[..at])
+
+  claim not before.insertion(tokens[at]).separates
+  claim every depth in 1..before.levels.size {
+    block = before.levels[depth]
+    is_innermost = depth == before.depth() and before.introduced is :nothing | :continuation
+    is_right_of_line = starts_line(tokens, at)
+      and block.nesting == nesting_before(tokens, at)
+      and block.column > tokens[at].position.column
+
+    (depth > depth_after(tokens, at)) == (is_innermost or is_right_of_line)
+  }
+
+  context_is_orderly(tokens[..at])
+  columns_never_fall(tokens[..at])
+}
+
 // In mid-line, `ends_block` never closes more than one block, and one that was just introduced is
 // that one. A closer or a divider in brackets may close more, but just those that it would anyway.
 pub proof fn word_closes_one_block_at_most(tokens: [Token], at: Int) {
@@ -113,8 +184,7 @@ pub proof fn word_closes_one_block_at_most(tokens: [Token], at: Int) {
   spec token = tokens[at]
   spec without_ends_block = Token { ..token, role: Role { ..token.role, ends_block: false } }
   spec inserted = before.insertion(token)
-  spec ends_all = nesting_before(tokens, at) > 0
-    and (token.role.is_divider or token.role.bracket is some(:close(_)))
+  spec ends_all = is_inner_closer_or_divider(tokens, at)
 
   claim if ends_all {
     inserted == before.insertion(without_ends_block)
@@ -227,6 +297,41 @@ spec fn nesting_before(tokens: [Token], at: Int) -> Int {
   require 0 <= at <= tokens.size
 
   rules.context(tokens[..at]).brackets.size
+}
+
+// Whether this token is a closer or a divider, with a bracket open.
+spec fn is_inner_closer_or_divider(tokens: [Token], at: Int) -> Bool {
+  require 0 <= at < tokens.size
+
+  role = tokens[at].role
+  nesting_before(tokens, at) > 0 and (role.is_divider or role.bracket is some(:close(_)))
+}
+
+// Whether this token's bracket has blocks open, and it starts a line that's left of them all.
+spec fn is_left_of_bracket(tokens: [Token], at: Int) -> Bool {
+  require 0 < at < tokens.size
+
+  nesting = nesting_before(tokens, at)
+  levels = rules.context(tokens[..at]).levels
+  nesting > 0
+    and starts_line(tokens, at)
+    and levels.any(level => level.nesting == nesting)
+    and levels.all(level => level.nesting != nesting or tokens[at].position.column < level.column)
+}
+
+// Whether this token has `ends_block`, and a block to end: one that was just introduced, or one
+// that's open in its own bracket.
+spec fn is_ending_word(tokens: [Token], at: Int) -> Bool {
+  require 0 <= at < tokens.size
+
+  before = rules.context(tokens[..at])
+  has_open_block = any depth in 1..before.levels.size {
+    before.levels[depth].nesting == nesting_before(tokens, at)
+  }
+
+  tokens[at].role.ends_block
+    and not is_inner_closer_or_divider(tokens, at)
+    and (has_open_block or before.introduced is :block | :optional_block)
 }
 
 // Whether this token ends the bracket that's nested this deep, or is one of its dividers. At 0,

@@ -19,6 +19,22 @@ proof fn context_is_orderly(tokens: [Token]) {
   if tokens.last() is some(last) { context_is_orderly(tokens[..tokens.size - 1]) }
 }
 
+// No block is left of one that it's in, unless a bracket comes between them.
+proof fn columns_never_fall(tokens: [Token]) {
+  spec levels = rules.context(tokens).levels
+
+  claim every inner, level in levels {
+    every outer in 0..inner {
+      levels[outer].nesting < level.nesting or levels[outer].column <= level.column
+    }
+  }
+
+  if not tokens.is_empty() {
+    context_is_orderly(tokens[..tokens.size - 1])
+    columns_never_fall(tokens[..tokens.size - 1])
+  }
+}
+
 // Whether no block is in a bracket, or about to be.
 spec fn is_plain(context: Context) -> Bool {
   context.levels.is_empty() == (context.previous is none)
