@@ -133,8 +133,6 @@ pub proof fn misplaced_line_is_reported(tokens: [Token], at: Int) {
   claim any fault in before.faults(tokens[at]) {
     fault.position == position and fault.problem is :between_levels | :left_of_top_level
   }
-
-  context_is_orderly(tokens[..at])
 }
 
 // In brackets, a closer, a divider or a line left of the bracket's blocks gets no separator, and
