@@ -16,5 +16,5 @@ None.
 
 ## Other rules
 - An introducer counts wherever it is on its line. A language whose `:` only counts at the end of a line has to tell the two uses apart in its lexer.
-- A continuation line's own column is never a level. So an indented `.filter` after the block of a `.map do` above it is reported as between levels, and stays in that block. And if an indented `.each do` has no body, a `.size` level with it becomes its body, with no fault.
+- Indenting a continuation line makes no new level. So an indented `.filter` after the block of a `.map do` above it is reported as between levels, and stays in that block. And if an indented `.each do` has no body, a `.size` level with it becomes its body, with no fault.
 - `is_divider` and `ends_block` act before the token's own bracket does. So an opener with either ends blocks around it, and none inside it. A divider that's also a closer ends only the blocks of the brackets that it ends.

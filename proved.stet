@@ -6,8 +6,8 @@ part proofs/same_as_v1, proofs/same_as_v2
 
 import ./offside { Bracket, BracketKind, Filter, Item, Output, Position, Role }
 import ./rules { Context, Insertion, OpenBracket, OpenLevel, Token }
-import ./rules_v2
 import ./rules_v1
+import ./rules_v2
 
 pub data AnyToken { id: Int, position: Position, role: Role }
 
@@ -24,8 +24,8 @@ pub fn insert_any_blocks(take tokens: List<AnyToken>) -> Output<AnyToken> {
   offside.insert_blocks(tokens, token => token.position, token => token.role)
 }
 
-// The claims below are about the harm that a caller could come to. They don't restate the rules,
-// so they'd catch a mistake that the rules and the code share.
+// The promises below are about the harm that a caller could come to, or compare the output with the
+// older rules. So they'd catch a mistake that rules.stet and the code share.
 
 pub type Call = push(AnyToken) | finish
 
