@@ -1,6 +1,5 @@
 // The layout rule. It sees only positions and roles, and decides what goes between two tokens.
 
-import hint
 import ./brackets { Brackets }
 import ./offside { Fault, Introduction, Position, Role }
 import ./rules { Context, Insertion, OpenLevel, Token }
@@ -73,9 +72,6 @@ pub fn Layout.advance(edit self, position: Position, role: Role, edit faults: Li
   claim result.insertion() == (old self).context().insertion(Token { position, role })
   claim @context() == (old self).context().after(Token { position, role })
   claim faults == old faults + (old self).context().faults(Token { position, role })
-
-  // Inlined, this makes Filter.push too big to inline in its caller's loop, which costs a tenth.
-  hint.no_inline()
 
   gap = if @previous is some(previous) {
     @gap_between(previous, position, role, edit faults)

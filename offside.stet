@@ -148,8 +148,9 @@ spec fn Filter.context(self) -> Context { @layout.context() }
 // How many blocks are open.
 pub fn Filter.depth(self) -> Size { @layout.depth() }
 
-// Adds whatever goes before this token to the output, and then the token.
-pub fn Filter.push<T>(
+// Adds whatever goes before this token to the output, and then the token. It's inline, since a
+// call for each token can add a tenth to the time.
+pub inline fn Filter.push<T>(
   edit self,
   take token: T,
   position: Position,
